@@ -1,0 +1,33 @@
+# Notes
+
+## Open questions
+1. **What should happen when one end of a bracket goes silent?** Read word for word, the brief's rule drops the mark unless the next point happens to agree. But an observer may be silent because their village is flooding, and the brief also says that silence widens a bracket. So the mark stays, as "not ruled out", and widens to the nearest points that are reporting. It goes when a report contradicts it, or after three days. Is three days right?
+2. **Should rising, steady, falling be marked?** It isn't today, since the brief asks for falling water at the very next point that's reporting. A long pool behind a jam could look like that.
+3. **Should an observer's note be public?** The app never calls a stretch safe, but a note could. Today notes are quoted in the log of reports, and never beside the diagram or a possible jam.
+
+## Rules that must always hold
+Who may see and do what:
+- **A visitor** needs no account, and sees the points, the reports, the diagram and every possible jam. They change nothing, and never see a person's name, email address or phone number.
+- **An observer** is anyone who has joined. They see what a visitor sees, and which points and reports are their own. They report only for the points that they're assigned to, and only in their own name.
+- **A coordinator** names the river, lists its points, invites and assigns observers, and may withdraw any report. They see who made each report, and how to reach them. To report, they have to be assigned like anyone else.
+- **An admin** is a coordinator who also gives out roles.
+
+Points and reports:
+- The points have one order down the river, so no two are at the same mile.
+- Reports are ordered by when the river was seen. One that arrives late never replaces a later sighting.
+- Nobody reports what they haven't seen yet.
+- A report is never edited or erased. A mistaken one is withdrawn, by a coordinator or by its observer while they're still assigned there, and then counts for nothing.
+- A point that has reports can't be removed.
+- Made-up reports never pass for real ones. The practice river can only be loaded when there are no points, and ending the practice erases all of it. That's the one time that reports are erased.
+- Only its owner sets a phone number, and only they and the coordinators see it.
+
+What's shown:
+- A point that has been silent for twelve hours is unknown.
+- Wherever water is rising at one point and falling at the next one that's reporting downstream, a possible jam is marked. Unknown points between the two are inside the bracket.
+- A point going silent never clears a mark. It widens the bracket (question 1).
+- Each mark lists the nearest settlement above, the nearest below, and every settlement inside.
+- No stretch is ever labeled safe.
+
+## Other rules
+- A server watches one river. Its miles count downstream, from anywhere that the coordinator likes.
+- Every time is shown and entered in Alaska time, whatever the device's zone.
