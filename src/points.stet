@@ -1,0 +1,35 @@
+// The coordinator's list of observation points.
+import calls
+import unicode
+import server/backend { Staff, Tx }
+import ../share/places { ListedPoint, Point }
+import ./state { SavedPoint, State }
+
+// Every point, from upstream to downstream.
+pub fn in_order(db: State) -> List<ListedPoint> {
+  db.points
+    .all_by(it => it.mile)
+    .map(row => ListedPoint { id: row.key(), point: row.value().point })
+}
+
+export query list(db: State) -> List<ListedPoint> by anyone { in_order(db) }
+
+export mutation add(_: Staff, edit db: State, edit tx: Tx, point: Point) -> Text {
+  id = tx.new_id()
+  check_distinct(db, id, point)
+  db.points.insert(id, SavedPoint { point })
+  id
+}
+
+fn check_distinct(db: State, id: Str, point: Point) {
+  for other in in_order(db) {
+    if other.id == id { continue }
+    if other.point.mile == point.mile {
+      fail calls.invalid("{other.point.name} is already at that mile.", field: "mile")
+    }
+
+    if unicode.name_key(other.point.name) == unicode.name_key(point.name) {
+      fail calls.invalid("There's already a point with that name.", field: "name")
+    }
+  }
+}
