@@ -13,6 +13,7 @@ test "each route keeps users apart" with scenarios {
     :shared("/_calls/account/join"),
     :shared("/_calls/reset/*"),
     :shared("/_calls/points/list"),
+    :shared("/_calls/river/name"),
   ])
 }
 
@@ -48,7 +49,11 @@ fn set_up_users(name: Str) -> Customer {
   Customer {
     people: [user],
     staff: [copy admin, copy clerk],  // They may see every user's data.
-    staff_only: ["/_calls/people/*", "/_calls/points/add"],
+    staff_only: [
+      "/_calls/people/*",
+      "/_calls/points/* except /_calls/points/list",
+      "/_calls/river/rename",
+    ],
     refused: [(signed_out, "/_calls/account/my_email"), (clerk, only_for_admins)],
     leavers: [(leaver, admin.new_call(Server.people.set_disabled(leaver_id, true)))],
   }

@@ -1,5 +1,5 @@
 // The coordinator's list of observation points.
-import calls
+import calls { Edit, Seen }
 import unicode
 import server/backend { Staff, Tx }
 import ../share/places { ListedPoint, Point }
@@ -12,6 +12,10 @@ pub fn in_order(db: State) -> List<ListedPoint> {
     .map(row => ListedPoint { id: row.key(), point: row.value().point })
 }
 
+pub fn find(db: State, id: Str) -> SavedPoint {
+  db.points.get(id) else fail calls.not_found("That point isn't on the river's list.")
+}
+
 export query list(db: State) -> List<ListedPoint> by anyone { in_order(db) }
 
 export mutation add(_: Staff, edit db: State, edit tx: Tx, point: Point) -> Text {
@@ -19,6 +23,20 @@ export mutation add(_: Staff, edit db: State, edit tx: Tx, point: Point) -> Text
   check_distinct(db, id, point)
   db.points.insert(id, SavedPoint { point })
   id
+}
+
+export mutation update(_: Staff, edit db: State, id: Text, change: Edit<Point>) -> Point {
+  var saved = find(db, id)
+  saved.point = change.over(saved.point)
+  check_distinct(db, id, saved.point)
+  db.points.put(id, saved)
+  saved.point
+}
+
+export mutation remove(_: Staff, edit db: State, seen: Seen<ListedPoint>) {
+  id = seen.value.id
+  seen.check_unchanged(ListedPoint { id, point: find(db, id).point })
+  db.points.remove(id)
 }
 
 fn check_distinct(db: State, id: Str, point: Point) {

@@ -2,6 +2,7 @@ import test_tabs { BrowserTab, css }
 import server/scenarios { anonymous }
 import ./account { joined, signed_in }
 import ./main { play }
+import ./river
 
 with scenarios
 
@@ -38,10 +39,54 @@ test "a point can't take another's mile or name, or be off the river" with test_
   })
 }
 
-test "only a coordinator adds a point" {
+test "a coordinator names the river, moves a point and removes another" with test_tabs {
   play(() => {
-    adding = Server.points.add(Point { name: "Akiak", mile: 20 })
-    expect joined("ann").send(adding) fails e and e.kind is :forbidden
-    expect anonymous().send(adding) fails e and e.kind is :signed_out
+    tab = signed_in("admin").open_tab("/points")
+    tab.click("Name the river")
+    tab.type("The river's name", "Kuskokwim")
+    tab.click("Save")
+    expect anonymous().send(Server.river.name()) == "Kuskokwim"
+
+    add_by_form(tab, "Bethel", "10")
+    add_by_form(tab, "Akiak", "20")
+    tab.click("Edit Bethel")
+    tab.type("River mile", "20")
+    tab.click("Save")
+    expect tab.is_visible("Akiak is already at that mile.")
+    tab.type("River mile", "30")
+    tab.click("Save")
+    expect tab.texts(css("tbody .place")) == ["Akiak Mile 20", "Bethel Mile 30"]
+
+    tab.click("Remove Akiak")
+    tab.click("Remove")
+    expect tab.texts(css("tbody .place")) == ["Bethel Mile 30"]
+  })
+}
+
+test "a screen that's out of date can't undo another coordinator's edit, or remove it unseen" {
+  play(() => {
+    (admin, first) = (signed_in("admin"), Point { name: "Akiak", mile: 20 })
+    id = admin.send(Server.points.add(first))
+    _ = admin.send(Server.points.update(id, Edit.of(first, Point { ..first, mile: 25 })))
+    editing = Server.points.update(id, Edit.of(first, Point { ..first, mile: 30 }))
+    expect admin.send(editing) fails e and e.code == "changed_elsewhere"
+    removing = Server.points.remove(Seen.of(ListedPoint { id, point: first }))
+    expect admin.send(removing) fails e and e.code == "changed_elsewhere"
+  })
+}
+
+test "only a coordinator sets up the river" {
+  play(() => {
+    (ann, point) = (joined("ann"), Point { name: "Akiak", mile: 20 })
+    expect anonymous().send(Server.points.add(point)) fails e and e.kind is :signed_out
+    expect ann.send(Server.points.add(point)) fails e and e.kind is :forbidden
+
+    id = signed_in("admin").send(Server.points.add(point))
+    removing = Server.points.remove(Seen.of(ListedPoint { id, point }))
+    expect ann.send(removing) fails e and e.kind is :forbidden
+    expect ann.send(Server.points.update(id, Edit.of(point, point))) fails e
+      and e.kind is :forbidden
+    expect ann.send(Server.river.rename(Edit.of("The river", "Mine"))) fails e
+      and e.kind is :forbidden
   })
 }

@@ -3,7 +3,7 @@
 import server/members
 import server/saved_state
 import server/store
-import ../share/places { Point }
+import ../share/places { PlaceName, Point }
 import ./roles { Role }
 
 // A form shows the message that follows each `where`.
@@ -20,6 +20,7 @@ pub PointIndexes is store.Indexes<Text, SavedPoint> {
 }
 
 pub type State {
+  pub river_name: PlaceName = "The river",
   pub names: store.Table<Text, UserName> = store.Table(),  // by user id
   pub points: store.Table<Text, SavedPoint, store.InMemory, PointIndexes> = store.Table(),
 }
@@ -47,14 +48,16 @@ pub State is saved_state.Stored {
   // This runs after every change, whichever mutation, job or sign-up made it. If a rule is broken,
   // nothing is saved. To add a rule, copy one of these, and test it in state.tests.
   fn rules(before: State, after: State, edit tx: saved_state.Tx) {
-    State { names, points } = after
+    State { river_name, names, points } = after
     is_coordinator = tx.role >= Role.coordinator.rank()
 
     only_own_name = names.all_changes(before.names, (member_id, _, _) => member_id == tx.user_id)
     tx.guard_rule("only a coordinator sets someone else's name", only_own_name or is_coordinator)
 
-    same_points = points.all_changes(before.points, (_, _, _) => false)
-    kept_points = tx.keeps_rule("only a coordinator lists points", same_points or is_coordinator)
-    proved require kept_points
+    is_same_river =
+      river_name == before.river_name and points.all_changes(before.points, (_, _, _) => false)
+    kept_river =
+      tx.keeps_rule("only a coordinator sets up the river", is_same_river or is_coordinator)
+    proved require kept_river
   }
 }

@@ -25,10 +25,11 @@ test "only a coordinator sets someone else's name" {
     == "only a coordinator sets someone else's name"
 }
 
-test "only a coordinator lists points" {
+test "only a coordinator sets up the river" {
   (id, point) = (each("bethel", "new"), SavedPoint { point: Point { name: "Akiak", mile: 15 } })
-  rule = "only a coordinator lists points"
+  rule = "only a coordinator sets up the river"
   expect broken_by("cora", db => db.points.put(id, point)) is none
   expect broken_by("ann", db => db.points.put(id, point)) == rule
   expect broken_by("ann", db => db.points.remove("bethel")) == rule
+  expect broken_by("ann", db => { db.river_name = "Yukon" }) == rule
 }

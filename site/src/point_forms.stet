@@ -1,8 +1,9 @@
-// The dialogs in which a coordinator describes a point.
+// The dialogs in which a coordinator describes the river and its points.
 import editing { Draft }
 import widgets/dialog
-import ../../share/places { Point, PointKind }
+import ../../share/places { ListedPoint, PlaceName, Point, PointKind }
 import ../../src/points
+import ../../src/river
 import ./layout { Field }
 
 pub view NewPointDialog(on.close) {
@@ -19,12 +20,53 @@ pub view NewPointDialog(on.close) {
     >
       <h2>"New point"</h2>
       <PointFields point={edit @draft}/>
-      <footer>
-        <button type="button" on.click={on.close()}>"Cancel"</button>
-        <button class="primary">"Add"</button>
-      </footer>
+      <Buttons accept="Add" on.cancel={on.close()}/>
     </form>
   </dialog.Dialog>
+}
+
+pub view EditPointDialog(listed: ListedPoint, on.close) {
+  var draft = Draft.of(listed.point)
+
+  <dialog.Dialog aria-label="Edit the point" on.close={on.close()}>
+    <form
+      edits={edit @draft}
+      key={listed.id}
+      on.submit={
+        await Server.points.update(listed.id, form)
+        on.close()
+      }
+    >
+      <h2>"Edit the point"</h2>
+      <PointFields point={edit @draft}/>
+      <Buttons accept="Save" on.cancel={on.close()}/>
+    </form>
+  </dialog.Dialog>
+}
+
+pub view RiverNameDialog(name: PlaceName, on.close) {
+  var draft = Draft.of(name)
+
+  <dialog.Dialog aria-label="The river" on.close={on.close()}>
+    <form
+      edits={edit @draft}
+      key={1}
+      on.submit={
+        await Server.river.rename(form)
+        on.close()
+      }
+    >
+      <Field label="The river's name" value={edit @draft} required autofocus/>
+      <Buttons accept="Save" on.cancel={on.close()}/>
+    </form>
+  </dialog.Dialog>
+}
+
+view Buttons(accept: Str, on.cancel) {
+  <footer>
+    <button type="button" on.click={on.cancel()}>"Cancel"</button>
+    <button class="primary">{accept}</button>
+  </footer>
 }
 
 view PointFields(edit point: Draft<Point>) {

@@ -1,32 +1,75 @@
 // Where a coordinator lists the points.
+import calls
 import icons { Icon }
 import extra/data_table
+import widgets/dialog
+import ../../share/places { ListedPoint }
 import ../../src/points
+import ../../src/river
 import ./layout { Layout }
 import ./place { Place }
-import ./point_forms { NewPointDialog }
+import ./point_forms { EditPointDialog, NewPointDialog, RiverNameDialog }
 
 view PointsScreen() at "/points" in Layout {
   live listed = await Server.points.list()
-  live columns = [data_table.column("point.name", "Point", sortable: false)]
+  live river_name = await Server.river.name()
+  live columns = [
+    data_table.column("point.name", "Point", sortable: false),
+    data_table.actions_column("Changes", width: 104),
+  ]
   live table = data_table.table(@listed, row => row.id, @columns)
   var is_adding = false
+  var is_naming = false
 
   <title>"Points"</title>
   <header>
     <hgroup>
       <h1>"Points"</h1>
-      <p>
-        "In order down the river. List every settlement, even one with no observer, so that it's named when a jam is near."
-      </p>
+      <p>"{@river_name}, from upstream to downstream"</p>
     </hgroup>
+    <button on.click={@is_naming = true}>"Name the river"</button>
     <button class="primary" on.click={@is_adding = true}>
       <Icon name={icons.plus}/>"Add a point"
     </button>
   </header>
+  <p class="muted">
+    "List every settlement, even with no observer, so that it's named when a jam is near."
+  </p>
   <data_table.Table table={@table} label="Points" empty="There are no points yet.">
-    view cell(row, _field) { <Place point={row.point}/> }
+    view cell(row, field) {
+      match field {
+        "actions" => <PointButtons listed={row}/>
+        else => <Place point={row.point}/>
+      }
+    }
   </data_table.Table>
   <data_table.Footer table={@table}/>
   if @is_adding { <NewPointDialog on.close={@is_adding = false}/> }
+  if @is_naming {
+    <RiverNameDialog name={@river_name} on.close={@is_naming = false}/>
+  }
+}
+
+view PointButtons(listed: ListedPoint) {
+  live name = listed.point.name
+  live decision = calls.deciding_on(listed)
+  var is_editing = false
+
+  <button class="ghost icon" aria-label="Edit {@name}" on.click={@is_editing = true}>
+    <Icon name={icons.pencil}/>
+  </button>
+  <button
+    class="ghost icon"
+    aria-label="Remove {@name}"
+    on.click={
+      if await dialog.confirm("Remove {@name}?", accept: "Remove", is_destructive: true) {
+        await Server.points.remove(@decision.seen)
+      }
+    }
+  >
+    <Icon name={icons.trash_2}/>
+  </button>
+  if @is_editing {
+    <EditPointDialog listed={listed} on.close={@is_editing = false}/>
+  }
 }
