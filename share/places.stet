@@ -1,5 +1,4 @@
 // An observation point, as both the server and the page know it.
-import fields
 
 pub type PlaceName = Text
   where not it.is_blank() and it.char_count() <= 40, "Enter a name of up to 40 characters."
@@ -19,5 +18,3 @@ pub data Point { name: PlaceName, mile: Mile, kind: PointKind = :settlement }
 
 // A point with its id.
 pub data ListedPoint { key id: Text, point: Point }
-
-pub ListedPoint is fields.Fields

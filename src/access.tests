@@ -50,6 +50,7 @@ fn set_up_users(name: Str) -> Customer {
     people: [user],
     staff: [copy admin, copy clerk],  // They may see every user's data.
     staff_only: [
+      "/_calls/assignments/*",
       "/_calls/people/*",
       "/_calls/points/* except /_calls/points/list",
       "/_calls/river/rename",

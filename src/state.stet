@@ -10,7 +10,7 @@ import ./roles { Role }
 pub type UserName = Text
   where not it.is_blank() and it.char_count() <= 100, "Enter a name of up to 100 characters."
 
-pub data SavedPoint { point: Point }
+pub data SavedPoint { point: Point, observer_ids: List<Text> = [] }
 
 pub data PointIndexes { mile: store.Index<Int> }
 

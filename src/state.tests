@@ -33,3 +33,11 @@ test "only a coordinator sets up the river" {
   expect broken_by("ann", db => db.points.remove("bethel")) == rule
   expect broken_by("ann", db => { db.river_name = "Yukon" }) == rule
 }
+
+test "an observer can't assign themselves" {
+  assigning = broken_by("ann", db => {
+    _ = db.points.update("bethel", saved => saved.observer_ids.push("ann"))
+  })
+
+  expect assigning == "only a coordinator sets up the river"
+}

@@ -1,20 +1,25 @@
-// Where a coordinator lists the points.
+// Where a coordinator lists the points, and assigns their observers.
 import calls
 import icons { Icon }
 import extra/data_table
 import widgets/dialog
 import ../../share/places { ListedPoint }
+import ../../src/assignments
+import ../../src/people
 import ../../src/points
 import ../../src/river
 import ./layout { Layout }
+import ./observer_picker { ObserverPicker }
 import ./place { Place }
 import ./point_forms { EditPointDialog, NewPointDialog, RiverNameDialog }
 
 view PointsScreen() at "/points" in Layout {
-  live listed = await Server.points.list()
+  live listed = await Server.assignments.list()
+  live everyone = await Server.people.list()
   live river_name = await Server.river.name()
   live columns = [
-    data_table.column("point.name", "Point", sortable: false),
+    data_table.column("point.name", "Point", sortable: false, width: 240),
+    data_table.column("observers", "Observers", cell_class: "wrap", has_data: false),
     data_table.actions_column("Changes", width: 104),
   ]
   live table = data_table.table(@listed, row => row.id, @columns)
@@ -38,7 +43,8 @@ view PointsScreen() at "/points" in Layout {
   <data_table.Table table={@table} label="Points" empty="There are no points yet.">
     view cell(row, field) {
       match field {
-        "actions" => <PointButtons listed={row}/>
+        "actions" => <PointButtons listed={ListedPoint { id: row.id, point: row.point }}/>
+        "observers" => <ObserverPicker assignment={row} everyone={@everyone}/>
         else => <Place point={row.point}/>
       }
     }

@@ -1,0 +1,40 @@
+// Which observers watch which points.
+import calls
+import fields
+import server/backend { Staff, Tx }
+import ../share/places { Point }
+import ./points
+import ./state { State }
+
+pub data Assignment { key id: Text, point: Point, observer_ids: List<Text> }
+
+pub Assignment is fields.Fields
+
+export query list(_: Staff, db: State) -> List<Assignment> {
+  db.points.all_by(it => it.mile).map(row => {
+    saved = row.value()
+    Assignment { id: row.key(), point: saved.point, observer_ids: saved.observer_ids }
+  })
+}
+
+// This and `remove` change one observer at a time, so that two coordinators can't undo each other.
+export mutation add(_: Staff, edit db: State, edit tx: Tx, point_id: Text, observer_id: Text) {
+  var saved = points.find(db, point_id)
+  member = tx.members.get(observer_id) else fail calls.not_found("That person has no account.")
+  if member.disabled { fail calls.invalid("That person's account is disabled.") }
+  if saved.observer_ids.has(observer_id) { return }
+  saved.observer_ids.push(observer_id)
+  db.points.put(point_id, saved)
+}
+
+export mutation remove(_: Staff, edit db: State, point_id: Text, observer_id: Text) {
+  unassign(edit db, point_id, observer_id)
+}
+
+pub fn unassign_everywhere(edit db: State, observer_id: Str) {
+  for point_id in db.points.all().keys() { unassign(edit db, point_id, observer_id) }
+}
+
+fn unassign(edit db: State, point_id: Str, observer_id: Str) {
+  _ = db.points.update(point_id, saved => saved.observer_ids.retain(id => id != observer_id))
+}

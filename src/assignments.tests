@@ -1,0 +1,68 @@
+import tasks
+import test_tabs { role }
+import server/scenarios
+import ./account { signed_in }
+import ./helpers { TestRiver }
+import ./main { play }
+import ./people { invited }
+
+with scenarios
+
+fn observers_at_aniak(river: TestRiver) -> List<Text> {
+  copy river.cora.send(Server.assignments.list())[0].observer_ids
+}
+
+test "a coordinator assigns an observer, and takes them off again" with test_tabs {
+  play(() => {
+    (river, (_, ann_id)) = (TestRiver(), invited("ann"))
+    tab = river.cora.open_tab("/points")
+    tab.type("Observers at Aniak", "ann")
+    tab.click(role(:option, "ann (ann@example.com)"))
+    expect observers_at_aniak(river) == [ann_id]
+    tab.press_in("Observers at Aniak", "backspace")
+    expect observers_at_aniak(river).is_empty()
+  })
+}
+
+test "coordinators who assign at the same time lose nobody, and list nobody twice" {
+  play(() => {
+    (river, admin) = (TestRiver(), signed_in("admin"))
+    (ann_id, bo_id) = (invited("ann").1, invited("bo").1)
+    turns = [(river.cora, ann_id), (admin, bo_id), (admin, ann_id)]
+    _ = tasks.map_index(
+      turns.size,
+      i => turns[i].0.post_call(Server.assignments.add(river.id("Aniak"), turns[i].1)),
+    )
+    expect observers_at_aniak(river).sorted() == [ann_id, bo_id].sorted()
+  })
+}
+
+test "an observer can't assign anyone, or see who is assigned" {
+  play(() => {
+    river = TestRiver()
+    (ann, id) = river.observer("ann", ["Aniak"])
+    expect ann.send(Server.assignments.add(river.id("Bethel"), id)) fails e and e.kind is :forbidden
+    expect ann.send(Server.assignments.remove(river.id("Aniak"), id)) fails e
+      and e.kind is :forbidden
+    expect ann.send(Server.assignments.list()) fails e and e.kind is :forbidden
+  })
+}
+
+test "a withdrawn invitation ends its assignments, and only a working account gets new ones" {
+  play(() => {
+    river = TestRiver()
+    (cora, aniak) = (river.cora, river.id("Aniak"))
+    cora.send(Server.people.invite("di", "di@example.com", :observer))
+    di = copy (cora.send(Server.people.list()).first_where(it => it.is_invited) else never)
+    cora.send(Server.assignments.add(aniak, di.id))
+    cora.send(Server.people.withdraw(di.id))
+    expect observers_at_aniak(river).is_empty()
+    expect cora.send(Server.assignments.add(aniak, di.id)) fails e
+      and e.message == "That person has no account."
+
+    (_, bo_id) = invited("bo")
+    cora.send(Server.people.set_disabled(bo_id, true))
+    expect cora.send(Server.assignments.add(aniak, bo_id)) fails e
+      and e.message == "That person's account is disabled."
+  })
+}

@@ -1,0 +1,35 @@
+// What the scenes share.
+import server/scenarios { TestClient }
+import ../share/places { Point }
+import ./assignments
+import ./people { invited }
+import ./points
+
+// Cora coordinates five points, of which only the bluff isn't a settlement.
+pub type TestRiver { pub cora: TestClient, pub ids: Map<Text, Text> }
+
+pub fn TestRiver.new() -> TestRiver {
+  var river = TestRiver { cora: invited("cora", :coordinator).0, ids: Map() }
+
+  // They're added out of order, so that nothing can pass by relying on their ids.
+  for point in [
+    Point { name: "Bethel", mile: 140 },
+    Point { name: "Kalskag", mile: 30 },
+    Point { name: "Aniak", mile: 0 },
+    Point { name: "Tuluksak", mile: 90 },
+    Point { name: "Bluff", mile: 50, kind: :lookout },
+  ] {
+    river.ids[point.name] = river.cora.send(Server.points.add(point))
+  }
+
+  river
+}
+
+pub fn TestRiver.id(self, name: Str) -> Text { @ids.get(name) else panic("there's no such point") }
+
+// Returns a new observer who is assigned to these points, and their account's id.
+pub fn TestRiver.observer(self, name: Str, point_names: [Str]) -> (TestClient, Text) {
+  (client, id) = invited(name)
+  for point_name in point_names { @cora.send(Server.assignments.add(@id(point_name), id)) }
+  (client, id)
+}
