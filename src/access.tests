@@ -1,9 +1,13 @@
 import server/access_test { Customer }
 import server/scenarios { anonymous }
 import server/two_worlds
+import ../share/places { Mile, Point }
 import ./account { joined, signed_in }
+import ./assignments
 import ./main { play }
-import ./people { invited }
+import ./people { id_of, invited }
+import ./points
+import ./reports { NewReport }
 
 // This fails if a user can see or change what's another's, or use what's only for coordinators. It
 // finds each export by itself, so only what's meant for everyone is listed.
@@ -13,6 +17,7 @@ test "each route keeps users apart" with scenarios {
     :shared("/_calls/account/join"),
     :shared("/_calls/reset/*"),
     :shared("/_calls/points/list"),
+    :shared("/_calls/reports/log"),
     :shared("/_calls/river/name"),
   ])
 }
@@ -46,6 +51,15 @@ fn set_up_users(name: Str) -> Customer {
   expect signed_out.post("/_calls/sign_out", "").status() == 204
   ((clerk, _), (leaver, leaver_id)) =
     (invited("clerk-{name}", :coordinator), invited("left-{name}", :coordinator))
+
+  mile: Mile = if name == access_test.names[0] { 10 } else { 20 }
+  point_id = admin.send(Server.points.add(Point { name: "Mile {mile} Camp", mile }))
+  user_id = id_of(admin, name)
+  for (client, id) in [(user, user_id), (leaver, leaver_id)] {
+    admin.send(Server.assignments.add(point_id, id))
+    _ = client.send(Server.reports.send(NewReport { point_id, ice: :solid, water: :steady }))
+  }
+
   Customer {
     people: [user],
     staff: [copy admin, copy clerk],  // They may see every user's data.

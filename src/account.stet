@@ -2,6 +2,7 @@
 import calls
 import server/backend { Password, Session, User }
 import ../share/joining { anyone_may_join }
+import ./access
 import ./account_mail
 import ./roles { Role }
 import ./state { database, State }
@@ -15,7 +16,7 @@ pub data Profile { name: Text, is_coordinator: Bool }
 // Who is signed in, or none for a visitor.
 export query me(user: User?, db: State) -> Profile? by anyone {
   known = try user
-  Profile { name: name_of(db, known.id), is_coordinator: known.role >= Role.coordinator.rank() }
+  Profile { name: name_of(db, known.id), is_coordinator: access.is_coordinator(known.role) }
 }
 
 export query my_email(user: User) -> Text {

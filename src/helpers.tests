@@ -1,9 +1,12 @@
 // What the scenes share.
+import calls { ExportCall }
 import server/scenarios { TestClient }
 import ../share/places { Point }
+import ../share/sightings { Ice, Water }
 import ./assignments
 import ./people { invited }
 import ./points
+import ./reports { NewReport }
 
 // Cora coordinates five points, of which only the bluff isn't a settlement.
 pub type TestRiver { pub cora: TestClient, pub ids: Map<Text, Text> }
@@ -32,4 +35,16 @@ pub fn TestRiver.observer(self, name: Str, point_names: [Str]) -> (TestClient, T
   (client, id) = invited(name)
   for point_name in point_names { @cora.send(Server.assignments.add(@id(point_name), id)) }
   (client, id)
+}
+
+// The call that reports what was seen at a point, this long ago.
+pub fn TestRiver.report(
+  self,
+  name: Str,
+  ice: Ice,
+  water: Water,
+  ago: Duration = 0s,
+) -> ExportCall<Text> {
+  seen_at = if ago == 0s { none } else { some(Clock.now() - ago) }
+  Server.reports.send(NewReport { point_id: @id(name), ice, water, seen_at })
 }

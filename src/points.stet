@@ -36,6 +36,10 @@ export mutation update(_: Staff, edit db: State, id: Text, change: Edit<Point>) 
 export mutation remove(_: Staff, edit db: State, seen: Seen<ListedPoint>) {
   id = seen.value.id
   seen.check_unchanged(ListedPoint { id, point: find(db, id).point })
+  if db.reports.count_by(it => it.point, id) > 0 {
+    fail calls.invalid("That point has reports, so it has to stay on the list.")
+  }
+
   db.points.remove(id)
 }
 

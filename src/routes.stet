@@ -6,6 +6,7 @@ import ./account_mail
 import ./assignments
 import ./people
 import ./points
+import ./reports
 import ./reset
 import ./river
 import ./state { database }
@@ -23,6 +24,7 @@ pub fn add(edit router: backend.Router) {
   assignments.add_routes(edit router)
   people.add_routes(edit router)
   points.add_routes(edit router)
+  reports.add_routes(edit router)
   reset.add_routes(edit router)
   river.add_routes(edit router)
   backend.add_sign_out(edit router, database)

@@ -4,6 +4,7 @@ import server/members
 import server/saved_state
 import server/store
 import ../share/places { PlaceName, Point }
+import ../share/sightings { Note, Sighting }
 import ./roles { Role }
 
 // A form shows the message that follows each `where`.
@@ -19,10 +20,34 @@ pub PointIndexes is store.Indexes<Text, SavedPoint> {
   fn add_keys(edit self, _id: Text, saved: SavedPoint) { @mile.add_unique(saved.point.mile.units) }
 }
 
+pub data Report {
+  point_id: Text,
+  sighting: Sighting,
+  note: Note,
+  author_id: Text,
+  received_at: Moment,
+  is_withdrawn: Bool = false,
+}
+
+pub data ReportIndexes {
+  point: store.Index<Text>,
+  seen: store.Index<Moment>,
+  point_and_seen: store.Index<(Text, Moment)>,
+}
+
+pub ReportIndexes is store.Indexes<Text, Report> {
+  fn add_keys(edit self, _id: Text, report: Report) {
+    @point.add(report.point_id)
+    @seen.add(report.sighting.seen_at)
+    @point_and_seen.add((report.point_id, report.sighting.seen_at))
+  }
+}
+
 pub type State {
   pub river_name: PlaceName = "The river",
   pub names: store.Table<Text, UserName> = store.Table(),  // by user id
   pub points: store.Table<Text, SavedPoint, store.InMemory, PointIndexes> = store.Table(),
+  pub reports: store.Table<Text, Report, store.InMemory, ReportIndexes> = store.Table(),
 }
 
 pub State is store.Tables
@@ -48,7 +73,7 @@ pub State is saved_state.Stored {
   // This runs after every change, whichever mutation, job or sign-up made it. If a rule is broken,
   // nothing is saved. To add a rule, copy one of these, and test it in state.tests.
   fn rules(before: State, after: State, edit tx: saved_state.Tx) {
-    State { river_name, names, points } = after
+    State { river_name, names, points, reports } = after
     is_coordinator = tx.role >= Role.coordinator.rank()
 
     only_own_name = names.all_changes(before.names, (member_id, _, _) => member_id == tx.user_id)
@@ -59,5 +84,61 @@ pub State is saved_state.Stored {
     kept_river =
       tx.keeps_rule("only a coordinator sets up the river", is_same_river or is_coordinator)
     proved require kept_river
+
+    by_assigned = reports.all_new_values(
+      before.reports,
+      report => (report.author_id, report.point_id),
+      ((author_id, point_id)) => author_id == tx.user_id and after.is_assigned(author_id, point_id),
+    )
+    kept_assigned =
+      tx.keeps_rule("observers report as themselves, at their own points", by_assigned)
+    proved require kept_assigned
+
+    already_seen = reports.all_new_values(
+      before.reports,
+      report => report.sighting.seen_at,
+      seen_at => seen_at <= tx.now,
+    )
+    kept_seen = tx.keeps_rule("nobody reports what they haven't seen yet", already_seen)
+    proved require kept_seen
+
+    only_withdrawn = reports.all_changes(before.reports, (_, old_report, new_report) => {
+      previous = old_report else return true
+      new_report == Report { ..previous, is_withdrawn: true }
+    })
+
+    kept_record = tx.keeps_rule("a report is never edited or erased", only_withdrawn)
+    proved require kept_record
+
+    only_own = reports.all_old_rows(before.reports, report => {
+      report.author_id == tx.user_id and before.is_assigned(tx.user_id, report.point_id)
+    })
+
+    kept_own = tx.keeps_rule(
+      "only its observer or a coordinator withdraws a report",
+      only_own or is_coordinator,
+    )
+    proved require kept_own
   }
+
+  fn invariants(before: State, after: State, edit checks: saved_state.Checks) {
+    State { points, reports, .. } = after
+    has_point =
+      reports.all_new_values(before.reports, report => report.point_id, id => points.has(id))
+    none_left = points.all_changes(
+      before.points,
+      (id, _, _) => points.has(id) or reports.count_by(it => it.point, id) == 0,
+    )
+    kept_points = checks.keeps_rule("every report's point is listed", has_point and none_left)
+    proved require kept_points
+  }
+}
+
+pub fn State.is_assigned(self, user_id: Str, point_id: Str) -> Bool {
+  // The rules and the mutations both call this, so only this claim would notice a mistake in it.
+  claim result
+    == (@points.row(point_id) is some(row) and any id in row.observer_ids { id == user_id })
+
+  saved = @points.get(point_id) else return false
+  saved.observer_ids.has(user_id)
 }

@@ -1,11 +1,24 @@
 // These tests break each rule in `State.rules` on purpose. The mutations never do, so nothing else
 // would notice if a rule were weakened or removed.
 
+// Ann and Bo watch Aniak. Ann has reported there, and also at Bethel before she was taken off it.
 fn sample_state() -> State {
   var sample = State {}
-  sample.points.insert("aniak", SavedPoint { point: Point { name: "Aniak", mile: 10 } })
+  aniak = Point { name: "Aniak", mile: 10 }
+  sample.points.insert("aniak", SavedPoint { point: aniak, observer_ids: ["ann", "bo"] })
   sample.points.insert("bethel", SavedPoint { point: Point { name: "Bethel", mile: 20 } })
+  sample.reports.insert("1", report_by("ann", "aniak"))
+  sample.reports.insert("2", report_by("ann", "bethel"))
   sample
+}
+
+fn report_by(author_id: Str, point_id: Str, seen_at: Moment = Moment.epoch()) -> Report {
+  sighting = Sighting { seen_at, ice: :solid, water: :steady }
+  Report { point_id, sighting, note: "", author_id, received_at: Moment.epoch() }
+}
+
+fn withdraw(edit db: State, id: Str) {
+  _ = db.reports.update(id, report => { report.is_withdrawn = true })
 }
 
 // Returns the name of the rule that stops this edit, or none if it's allowed. Cora is the only
@@ -40,4 +53,36 @@ test "an observer can't assign themselves" {
   })
 
   expect assigning == "only a coordinator sets up the river"
+}
+
+test "observers report as themselves, at their own points" {
+  rule = "observers report as themselves, at their own points"
+  expect broken_by("ann", db => db.reports.put("3", report_by("ann", "aniak"))) is none
+  expect broken_by("ann", db => db.reports.put("3", report_by("ann", "bethel"))) == rule
+  expect broken_by("cora", db => db.reports.put("3", report_by("cora", "aniak"))) == rule
+  expect broken_by(each("bo", "cora"), db => db.reports.put("3", report_by("ann", "aniak"))) == rule
+}
+
+test "nobody reports what they haven't seen yet" {
+  early = report_by("ann", "aniak", Moment.epoch() + 1s)
+  expect broken_by("ann", db => db.reports.put("3", early))
+    == "nobody reports what they haven't seen yet"
+}
+
+test "a report is never edited or erased" {
+  (user_id, rule) = (each("ann", "cora"), "a report is never edited or erased")
+  edited = report_by("ann", "aniak", Moment.epoch() - 1h)
+  expect broken_by(user_id, db => db.reports.put("1", edited)) == rule
+  expect broken_by(user_id, db => db.reports.remove("1")) == rule
+}
+
+test "only its observer or a coordinator withdraws a report" {
+  rule = "only its observer or a coordinator withdraws a report"
+  expect broken_by(each("ann", "cora"), db => withdraw(edit db, "1")) is none
+  expect broken_by("bo", db => withdraw(edit db, "1")) == rule
+  expect broken_by("ann", db => withdraw(edit db, "2")) == rule
+}
+
+test "every report's point is listed" {
+  expect broken_by("cora", db => db.points.remove("aniak")) == "every report's point is listed"
 }

@@ -1,0 +1,112 @@
+// Sending reports, withdrawing them, and the log that lists them.
+import calls
+import fields
+import extra/data_table { Query, ServerPage }
+import server/backend { Tx, User }
+import ../share/places { ListedPoint }
+import ../share/sightings { Ice, Note, Sighting, Water }
+import ./access
+import ./points
+import ./state { Report, State }
+
+// Anything older is more likely to be a mistyped date.
+const longest_delay = 168h
+
+export query my_points(user: User, db: State) -> List<ListedPoint> {
+  points.in_order(db).filter(listed => db.is_assigned(user.id, listed.id))
+}
+
+// With no `seen_at`, the river was seen just now. That goes by the server's clock, since a phone's
+// may be wrong.
+pub data NewReport {
+  point_id: Text,
+  ice: Ice,
+  water: Water,
+  seen_at: Moment? = none,
+  note: Note = "",
+}
+
+export mutation send(edit db: State, edit tx: Tx, report: NewReport) -> Text {
+  NewReport { point_id, ice, water, note, .. } = report
+  access.check_may_report(db, tx.user_id, point_id)
+  seen_at = report.seen_at else tx.now
+  if seen_at > tx.now {
+    fail calls.invalid("That time hasn't come yet in Alaska. Check the day and the time.")
+  }
+
+  if tx.now - seen_at > longest_delay {
+    fail calls.invalid("That's more than a week ago. Check the day.")
+  }
+
+  id = tx.new_id()
+  sighting = Sighting { seen_at: seen_at.round_down(1m), ice, water }
+  db.reports.insert(id, Report {
+    point_id,
+    sighting,
+    note,
+    author_id: tx.user_id,
+    received_at: tx.now,
+  })
+
+  id
+}
+
+// A report never changes, so its id says all that the person saw.
+export mutation withdraw(edit db: State, edit tx: Tx, id: Text) {
+  report = db.reports.get(id) else fail calls.not_found("There's no such report.")
+  if access.withdrawal_refusal(db, tx.user_id, tx.role, report) is some(reason) {
+    fail calls.forbidden(reason)
+  }
+
+  db.reports.put(id, Report { ..report, is_withdrawn: true })
+}
+
+pub data LogEntry {
+  key id: Text,
+  place: ListedPoint,
+  sighting: Sighting,
+  note: Text,
+  received_at: Moment,
+  is_withdrawn: Bool,
+  author: Text?,
+  may_withdraw: Bool,
+}
+
+pub LogEntry is fields.Fields
+
+// One point's reports, or everyone's, starting with the latest sighting.
+export query log(
+  user: User?,
+  db: State,
+  point_id: Text?,
+  query: Query,
+) -> ServerPage<LogEntry> by anyone {
+  ids = match point_id {
+    some(id) => db.reports.all_by(it => it.point_and_seen).under(id).reversed().keys()
+    none => db.reports.all_by(it => it.seen).reversed().keys()
+  }
+
+  page = query.page_of(ids)
+  ServerPage {
+    rows: page.rows.map(id => log_entry(db, user, id)),
+    total: page.total,
+    query: page.query,
+  }
+}
+
+fn log_entry(db: State, user: User?, id: Str) -> LogEntry {
+  report = db.reports.get(id) else panic("the index has just listed it")
+  LogEntry {
+    id,
+    place: ListedPoint { id: report.point_id, point: points.find(db, report.point_id).point },
+    sighting: report.sighting,
+    // Withdrawing is also how to take down a note that shouldn't be public.
+    note: if report.is_withdrawn { "" } else { report.note },
+    received_at: report.received_at,
+    is_withdrawn: report.is_withdrawn,
+    author: access.author_name(db, user, report),
+    may_withdraw: not report.is_withdrawn
+      and user is some(known)
+      and access.withdrawal_refusal(db, known.id, known.role, report) is none,
+  }
+}

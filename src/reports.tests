@@ -1,0 +1,97 @@
+import calls { Seen }
+import server/scenarios { TestClient, anonymous, kill, start }
+import ./account { joined }
+import ./assignments
+import ./helpers { TestRiver }
+import ./main { play }
+
+with scenarios
+
+fn whole_log(client: TestClient) -> List<LogEntry> {
+  client.send(Server.reports.log(none, Query {})).rows
+}
+
+test "only a point's own observers report for it" {
+  play(() => {
+    river = TestRiver()
+    (ann, ann_id) = river.observer("ann", ["Aniak"])
+    at_aniak = river.report("Aniak", :solid, :steady)
+    expect anonymous().send(at_aniak) fails e and e.kind is :signed_out
+    for other in [joined("mal"), river.observer("bo", ["Bethel"]).0, river.cora] {
+      expect other.send(at_aniak) fails e and e.message.starts_with("You aren't assigned")
+    }
+
+    _ = ann.send(at_aniak)
+    river.cora.send(Server.assignments.remove(river.id("Aniak"), ann_id))
+    expect ann.send(at_aniak) fails e and e.kind is :forbidden
+    expect whole_log(ann).size == 1
+  })
+}
+
+test "the log goes by when the river was seen, and then by when the report came" {
+  play(() => {
+    river = TestRiver()
+    (ann, _) = river.observer("ann", ["Aniak", "Bethel"])
+    latest = ann.send(river.report("Aniak", :gone, :falling, ago: 1h))
+    earliest = ann.send(river.report("Aniak", :solid, :steady, ago: 9h))
+    elsewhere = ann.send(river.report("Bethel", :solid, :steady, ago: 5h))
+    correction = ann.send(river.report("Aniak", :solid, :rising, ago: 9h))
+    expect whole_log(anonymous()).map(it => it.id) == [latest, elsewhere, correction, earliest]
+
+    at_aniak = ann.send(Server.reports.log(river.id("Aniak"), Query { page: 2, page_size: 2 }))
+    expect at_aniak.total == 3 and at_aniak.rows.map(it => it.id) == [earliest]
+  })
+}
+
+test "a sighting can't be in the future, or over a week old" {
+  play(() => {
+    river = TestRiver()
+    (ann, _) = river.observer("ann", ["Aniak"])
+    expect ann.send(river.report("Aniak", :gone, :steady, ago: -1m)) fails e
+      and e.message.contains("hasn't come yet")
+    expect ann.send(river.report("Aniak", :gone, :steady, ago: 169h)) fails e
+      and e.message.contains("more than a week")
+    _ = ann.send(river.report("Aniak", :gone, :steady, ago: 167h))
+  })
+}
+
+test "the log offers to withdraw just what the server would" {
+  play(() => {
+    river = TestRiver()
+    ((ann, ann_id), (bo, _)) = (river.observer("ann", ["Aniak"]), river.observer("bo", ["Aniak"]))
+    for (client, may) in [(ann, true), (bo, false), (river.cora, true)] {
+      id = ann.send(river.report("Aniak", :solid, :steady))
+      expect whole_log(client)[0].may_withdraw == may
+      expect (client.send(Server.reports.withdraw(id)) fails e and e.kind is :forbidden) != may
+      expect whole_log(client)[0].is_withdrawn == may
+    }
+
+    last = ann.send(river.report("Aniak", :solid, :steady))
+    river.cora.send(Server.assignments.remove(river.id("Aniak"), ann_id))
+    expect not whole_log(ann)[0].may_withdraw
+    expect ann.send(Server.reports.withdraw(last)) fails e
+      and e.message.contains("no longer assigned")
+  })
+}
+
+test "a point that has reports can't be removed" {
+  play(() => {
+    river = TestRiver()
+    (ann, _) = river.observer("ann", ["Aniak"])
+    seen = Seen.of(ann.send(Server.reports.my_points())[0])
+    _ = ann.send(river.report("Aniak", :solid, :steady))
+    expect river.cora.send(Server.points.remove(seen)) fails e and e.message.contains("has reports")
+  })
+}
+
+test "a report is saved once, even if the server crashes or its disk fails" {
+  play(() => {
+    river = TestRiver()
+    ann = river.observer("ann", ["Aniak"]).0.with_header("idempotency-key", "first-report")
+    _ = simulate(() => ann.post_call(river.report("Aniak", :solid, :rising)))
+    _ = ann.send(river.report("Aniak", :solid, :rising))
+    kill()
+    start([])
+    expect whole_log(anonymous()).size == 1
+  })
+}
