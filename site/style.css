@@ -11,4 +11,30 @@
 .sign-in-again::backdrop { background: var(--background) }
 fieldset[name=code] { display: contents }
 
-.place small { display: block }
+:root {
+  /* There's no green here, since it would read as "safe". */
+  --ice-solid: light-dark(#dceaf2, #d3e3ec);
+  --ice-moving: light-dark(#67b3dd, #5aa7d3);
+  --ice-gone: light-dark(#1c4c7c, #24578c);
+  --ice-edge: light-dark(#7f9db1, #7896ab);
+  --rising: light-dark(#d92d20, #f0473a);
+  --falling: light-dark(#6d35c9, #8b5cf6);
+  --jam: light-dark(#b42318, #ff8a7e);
+  --unconfirmed: light-dark(#935700, #f2b84b);
+}
+
+.two-lines small { display: block }
+
+.reading { display: inline-flex; align-items: center; gap: .45em; white-space: nowrap }
+.reading svg { width: 1.1em; height: 1.1em }
+.swatch { display: inline-block; flex: none; width: 1.4em; height: .8em; border: 1px solid var(--ice-edge); border-radius: 2px }
+.ice-solid { background: var(--ice-solid); fill: var(--ice-solid) }
+.ice-moving { background: var(--ice-moving); fill: var(--ice-moving) }
+.ice-gone { background: var(--ice-gone); fill: var(--ice-gone) }
+.water { stroke: white; stroke-width: 1.25; stroke-linejoin: round }
+.water.rising { fill: var(--rising) }
+.water.steady { fill: #475569 }
+.water.falling { fill: var(--falling) }
+
+tr:has(.withdrawn) :is(.reading, .seen) { text-decoration: line-through; opacity: .6 }
+q { overflow-wrap: anywhere }

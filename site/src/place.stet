@@ -7,7 +7,7 @@ pub fn miles_text(miles: Miles) -> Text {
 }
 
 pub view Place(point: Point) {
-  <div class="place">
+  <div class="place two-lines">
     <strong>{point.name}</strong>
     " "
     <small class="muted">
