@@ -7,6 +7,7 @@ import ./account_screen
 import ./log_screen
 import ./people_screen
 import ./points_screen
+import ./report_screen
 import ./reset_screens
 import ./river_screen
 import ./sign_in { SignInForm }

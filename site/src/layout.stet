@@ -32,6 +32,9 @@ view TopBar(me: Profile?) {
     <a class="brand" href="/"><Icon name={icons.waves}/>"Between Which Two Villages"</a>
     <nav>
       <a href="/" aria-current={current("")}><Icon name={icons.activity}/>"River"</a>
+      if me is not none {
+        <a href="/report" aria-current={current("report")}><Icon name={icons.send}/>"Report"</a>
+      }
       <a href="/log" aria-current={current("log")}><Icon name={icons.list}/>"Log"</a>
       if me?.is_coordinator == true {
         <a href="/points" aria-current={current("points")}><Icon name={icons.map_pin}/>"Points"</a>

@@ -1,0 +1,19 @@
+// Where an observer says what the river is doing.
+import ../../src/reports
+import ./layout { Layout }
+import ./report_form { ReportForm }
+
+view ReportScreen() at "/report" in Layout {
+  live my_points = await Server.reports.my_points()
+
+  <title>"Report"</title>
+  <div class="stack narrow-screen">
+    <h1>"What is the river doing?"</h1>
+    if @my_points.is_empty() {
+      <p class="empty">"You aren't assigned to a point. Ask a coordinator to add you."</p>
+    } else {
+      <ReportForm points={@my_points}/>
+      <p class="muted">"Sent one by mistake? " <a href="/log">"Withdraw it in the log."</a></p>
+    }
+  </div>
+}

@@ -1,0 +1,86 @@
+import test_tabs { BrowserTab, css, open_tab }
+import server/scenarios { becomes_true, wait }
+import ../assignments
+import ../helpers { TestRiver }
+import ../main { play }
+
+with scenarios, test_tabs
+
+fn logged() -> List<Text> {
+  open_tab("/log", browser: "visitor").texts(css("tbody tr:has(.seen)"))
+}
+
+fn fill_in(tab: BrowserTab) {
+  tab.click("Moving")
+  tab.click("Rising")
+}
+
+test "an observer with one point reports in three taps" {
+  play(() => {
+    tab = TestRiver().observer("ann", ["Kalskag"]).0.open_tab("/report")
+    fill_in(tab)
+    tab.click("Send report")
+    expect tab.is_visible("Sent: ice moving, water rising.")
+    expect tab.is_checked("Kalskag") and not tab.is_checked("Rising")
+    expect logged() == ["Mar 1, 2027, 12:00 AM Kalskag Mile 30 Moving Rising"]
+  })
+}
+
+test "an observer picks among their own points, and gives an earlier time in Alaska time" {
+  play(() => {
+    tab = TestRiver().observer("ann", ["Bethel", "Aniak"]).0.open_tab("/report")
+    expect tab.texts(css("[name=point_id] label")) == ["Aniak", "Bethel"]
+    fill_in(tab)
+    tab.click("Send report")
+    expect logged().is_empty()
+
+    tab.click("Bethel")
+    tab.type("Note", "Over the ramp")
+    tab.click("I saw it earlier")
+    tab.type("Alaska time", "07:30")
+    tab.click("Send report")
+    expect tab.is_visible("That time hasn't come yet in Alaska. Check the day and the time.")
+    tab.type("Day seen", "2027-02-28")
+    tab.click("Send report")
+    expect logged()
+      == ["Feb 28, 2027, 7:30 AM Sent Mar 1, 12:00 AM Bethel Mile 140 Moving Rising Over the ramp"]
+  })
+}
+
+test "a report is saved once, whatever the network does" {
+  play(() => {
+    tab = TestRiver().observer("ann", ["Aniak"]).0.open_tab("/report")
+    fill_in(tab)
+    tab.set_network(each(:lost_request(1), :lost_reply(1), :repeat(5s)))
+    tab.click("Send report")
+    wait(45s)
+    expect logged().size == 1
+  })
+}
+
+test "a report that can't be sent for hours keeps the time that it was seen" {
+  play(() => {
+    tab = TestRiver().observer("ann", ["Aniak"]).0.open_tab("/report")
+    fill_in(tab)
+    tab.set_network(:offline)
+    tab.click("Send report")
+    wait(3h)
+    tab.set_network(:ok)
+    tab.click("Send report")
+    expect logged() == ["Mar 1, 2027, 12:00 AM Sent Mar 1, 3:00 AM Aniak Mile 0 Moving Rising"]
+  })
+}
+
+test "an observer who is taken off a point while their report is on its way is told" {
+  play(() => {
+    river = TestRiver()
+    (ann, ann_id) = river.observer("ann", ["Aniak"])
+    tab = ann.open_tab("/report")
+    fill_in(tab)
+    tab.set_network(:late_request(1s))
+    tab.click("Send report")
+    river.cora.send(Server.assignments.remove(river.id("Aniak"), ann_id))
+    expect becomes_true(5s, () => tab.has_text(css("body"), "You aren't assigned to that point."))
+    expect logged().is_empty()
+  })
+}
