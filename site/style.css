@@ -26,8 +26,10 @@ fieldset[name=code] { display: contents }
 .two-lines small { display: block }
 
 .reading { display: inline-flex; align-items: center; gap: .45em; white-space: nowrap }
+.readings .reading { min-width: 6em }
 .reading svg { width: 1.1em; height: 1.1em }
 .swatch { display: inline-block; flex: none; width: 1.4em; height: .8em; border: 1px solid var(--ice-edge); border-radius: 2px }
+.swatch.unknown { height: 0; border: 0; border-top: 2px dotted var(--muted-foreground) }
 .ice-solid { background: var(--ice-solid); fill: var(--ice-solid) }
 .ice-moving { background: var(--ice-moving); fill: var(--ice-moving) }
 .ice-gone { background: var(--ice-gone); fill: var(--ice-gone) }

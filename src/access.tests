@@ -16,7 +16,7 @@ test "each route keeps users apart" with scenarios {
   access_test.run(play, set_up_users, [
     :shared("/_calls/account/join"),
     :shared("/_calls/reset/*"),
-    :shared("/_calls/points/list"),
+    :shared("/_calls/overview/current"),
     :shared("/_calls/reports/log"),
     :shared("/_calls/river/name"),
   ])
@@ -66,7 +66,7 @@ fn set_up_users(name: Str) -> Customer {
     staff_only: [
       "/_calls/assignments/*",
       "/_calls/people/*",
-      "/_calls/points/* except /_calls/points/list",
+      "/_calls/points/*",
       "/_calls/river/rename",
     ],
     refused: [(signed_out, "/_calls/account/my_email"), (clerk, only_for_admins)],

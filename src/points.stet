@@ -16,8 +16,6 @@ pub fn find(db: State, id: Str) -> SavedPoint {
   db.points.get(id) else fail calls.not_found("That point isn't on the river's list.")
 }
 
-export query list(db: State) -> List<ListedPoint> by anyone { in_order(db) }
-
 export mutation add(_: Staff, edit db: State, edit tx: Tx, point: Point) -> Text {
   id = tx.new_id()
   check_distinct(db, id, point)

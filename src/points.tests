@@ -3,6 +3,7 @@ import server/scenarios { anonymous }
 import ./account { joined, signed_in }
 import ./main { play }
 import ./river
+import ./overview
 
 with scenarios
 
@@ -35,7 +36,7 @@ test "a point can't take another's mile or name, or be off the river" with test_
     add_by_form(tab, "Bethel", "100")
     add_by_form(tab, name, mile)
     expect tab.is_visible(refusal)
-    expect anonymous().send(Server.points.list()).size == 1
+    expect anonymous().send(Server.overview.current()).points.size == 1
   })
 }
 

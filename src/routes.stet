@@ -4,6 +4,7 @@ import server/http
 import ./account
 import ./account_mail
 import ./assignments
+import ./overview
 import ./people
 import ./points
 import ./reports
@@ -22,6 +23,7 @@ pub fn config() -> http.Config {
 pub fn add(edit router: backend.Router) {
   account.add_routes(edit router)
   assignments.add_routes(edit router)
+  overview.add_routes(edit router)
   people.add_routes(edit router)
   points.add_routes(edit router)
   reports.add_routes(edit router)

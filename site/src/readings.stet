@@ -5,6 +5,10 @@ pub view IceReading(ice: Ice) {
   <span class="reading"><span class="swatch ice-{ice.name}"></span>{ice.label}</span>
 }
 
+pub view UnknownReading() {
+  <span class="reading"><span class="swatch unknown"></span>"Unknown"</span>
+}
+
 pub view WaterReading(water: Water) {
   <span class="reading">
     <svg viewBox="-8 -8 16 16" aria-hidden="true"><WaterMark water={water}/></svg>

@@ -1,13 +1,28 @@
 // The first screen, which anyone may see.
-import ../../src/points
+import ../../src/overview
+import ../../src/river
+import ./alaska_time
+import ./conditions { ConditionsTable, OutOfDateAlert }
 import ./layout { Layout }
-import ./place { Place }
 
 view RiverScreen() at "/" in Layout {
-  live listed = await Server.points.list()
+  live name = await Server.river.name()
+  live now = await Server.overview.current()
+  live reporting = @now.points.count(row => row.condition is :reporting(_))
 
-  <h1>"The river"</h1>
-  <ol class="list">
-    for row in @listed { <li><Place point={row.point}/></li> }
-  </ol>
+  <hgroup>
+    <h1>{@name}</h1>
+    <p>
+      "As of {alaska_time.text(@now.as_of)} Alaska time · {@reporting} of {@now.points.size.with_noun("point", "points")} reporting"
+    </p>
+  </hgroup>
+  <OutOfDateAlert as_of={@now.as_of}/>
+  if @now.points.is_empty() {
+    <p class="empty">"A coordinator hasn't listed this river's points yet."</p>
+  } else {
+    <section>
+      <h2>"Point by point, going downstream"</h2>
+      <ConditionsTable now={@now}/>
+    </section>
+  }
 }

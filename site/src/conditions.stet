@@ -1,0 +1,69 @@
+// What's known of each point now.
+import locale
+import extra/data_table
+import ../../src/overview { Condition, Overview }
+import ./alaska_time
+import ./place { Place }
+import ./readings { IceReading, UnknownReading, WaterReading }
+
+pub view ConditionsTable(now: Overview) {
+  live columns = [
+    data_table.column("point.name", "Point", sortable: false),
+    data_table.column("river", "Ice and water", has_data: false),
+    data_table.column("seen", "Last seen", has_data: false),
+  ]
+  live table = data_table.table(now.points, row => row.id, @columns, is_paged: false)
+
+  <data_table.Table table={@table} label="Points">
+    view cell(row, field) {
+      match field {
+        "river" => <Readings condition={row.condition}/>
+        "seen" => <LastSeen condition={row.condition} as_of={now.as_of}/>
+        else => <Place point={row.point}/>
+      }
+    }
+  </data_table.Table>
+}
+
+pub view Readings(condition: Condition) {
+  <span class="readings">
+    match condition {
+      :reporting(sighting) => {
+        <IceReading ice={sighting.ice}/>
+        " "
+        <WaterReading water={sighting.water}/>
+      }
+      :unknown(_) => <UnknownReading/>
+    }
+  </span>
+}
+
+// Ages go by the server's clock, as the twelve hours do.
+pub view LastSeen(condition: Condition, as_of: Moment) {
+  match condition {
+    :reporting(sighting) => "{locale.relative_time(sighting.seen_at, as_of)}"
+    :unknown(some(seen_at)) => <span class="muted">
+      "Silent since {alaska_time.text_with_year(seen_at)}"
+    </span>
+    :unknown(none) => <span class="muted">"No reports yet"</span>
+  }
+}
+
+// The server moves `as_of` on every minute, so if it stands still, the page has lost touch.
+pub view OutOfDateAlert(as_of: Moment) {
+  var is_out_of_date = false
+
+  task watch {
+    restart on as_of
+
+    @is_out_of_date = false
+    await sleep(5m)
+    @is_out_of_date = true
+  }
+
+  if @is_out_of_date {
+    <p class="alert warning" role="alert">
+      "This page has had no news since {alaska_time.text(as_of)}. The river may have changed."
+    </p>
+  }
+}

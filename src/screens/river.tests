@@ -1,0 +1,57 @@
+import test_tabs { css, open_tab }
+import server/scenarios { becomes_true, kill, start, wait }
+import ../helpers { TestRiver }
+import ../main { play }
+import ../reports
+
+with scenarios, test_tabs
+
+test "a visitor to a new server is told that there are no points" {
+  play(() => {
+    expect open_tab("/").is_visible("A coordinator hasn't listed this river's points yet.")
+  })
+}
+
+test "each point shows its latest sighting, or is unknown after twelve hours" {
+  play(() => {
+    river = TestRiver()
+    (ann, _) = river.observer("ann", ["Aniak", "Kalskag", "Bluff", "Tuluksak"])
+    _ = ann.send(river.report("Aniak", :gone, :falling, ago: 2h))
+    _ = ann.send(river.report("Aniak", :solid, :rising, ago: 3h))
+    _ = ann.send(river.report("Kalskag", :gone, :rising, ago: 719m))
+    _ = ann.send(river.report("Kalskag", :moving, :steady, ago: 719m))
+    _ = ann.send(river.report("Bluff", :solid, :steady, ago: 12h))
+    _ = ann.send(river.report("Tuluksak", :solid, :rising, ago: 5h))
+    ann.send(Server.reports.withdraw(ann.send(river.report("Tuluksak", :gone, :steady))))
+    kill()
+    start([])
+
+    tab = open_tab("/")
+    expect tab.is_visible("As of Mar 1, 12:00 AM Alaska time · 3 of 5 points reporting")
+    expect tab.texts(css("tr:has(.place)")) == [
+      "Aniak Mile 0 Gone Falling 2 hours ago",
+      "Kalskag Mile 30 Moving Steady 11 hours ago",
+      "Bluff Mile 50 · lookout Unknown Silent since Feb 28, 2027, 12:00 PM",
+      "Tuluksak Mile 90 Solid Rising 5 hours ago",
+      "Bethel Mile 140 Unknown No reports yet",
+    ]
+
+    wait(65s)
+    expect tab.is_visible("As of Mar 1, 12:01 AM Alaska time · 2 of 5 points reporting")
+  })
+}
+
+test "a page that has lost touch says so, until it's back" {
+  play(() => {
+    tab = open_tab("/")
+    wait(390s)
+    expect tab.count(css("main .alert")) == 0
+    tab.set_network(:offline)
+    wait(6m)
+    expect tab.is_visible(
+      "This page has had no news since Mar 1, 12:06 AM. The river may have changed."
+    )
+    tab.set_network(:ok)
+    expect becomes_true(1m, () => tab.count(css("main .alert")) == 0)
+  })
+}
