@@ -3,6 +3,7 @@ import fields
 import server/backend { Now }
 import ../share/places { Point }
 import ../share/sightings { Sighting }
+import ./breakup/brackets { Bracket, Settlements }
 import ./breakup/history { History }
 import ./points
 import ./reports
@@ -15,18 +16,27 @@ pub data PointNow { key id: Text, point: Point, condition: Condition }
 
 pub PointNow is fields.Fields
 
-pub data Overview { as_of: Moment, points: List<PointNow> }
+// Its positions are in the overview's `points`.
+pub data Warning { bracket: Bracket, settlements: Settlements }
+
+pub data Overview { as_of: Moment, points: List<PointNow>, warnings: List<Warning> }
 
 export query current(db: State, now: Now) -> Overview by anyone {
   // Sightings are timed to the minute, so this loses nothing, and saves sending a page each tick.
   as_of = now.round_down(1m)
+  listed = points.in_order(db)
+  histories = listed.map(it => reports.history_of(db, it.id, as_of, as_of))
+  kinds = listed.map(it => it.point.kind)
+  waters = histories.map(it => it.current(as_of)?.water)
   Overview {
     as_of,
-    points: points.in_order(db).map(listed => PointNow {
-      id: listed.id,
-      point: listed.point,
-      condition: condition_at(reports.history_of(db, listed.id, as_of, as_of), as_of),
+    points: List.filled_by(listed.size, i => PointNow {
+      id: listed[i].id,
+      point: listed[i].point,
+      condition: condition_at(histories[i], as_of),
     }),
+    warnings: brackets.possible_jams(waters)
+      .map(bracket => Warning { bracket, settlements: brackets.settlements_near(bracket, kinds) }),
   }
 }
 

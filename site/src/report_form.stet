@@ -40,6 +40,7 @@ pub view ReportForm(points: [ListedPoint]) {
   <form
     key={1}
     on.submit={
+      // allow(unchecked-edit): This only adds a report, and its fields only suggest a time.
       await send(form)
       form.reset()
       @suggested_time = none

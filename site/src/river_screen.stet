@@ -4,6 +4,7 @@ import ../../src/river
 import ./alaska_time
 import ./conditions { ConditionsTable, OutOfDateAlert }
 import ./layout { Layout }
+import ./warnings { Warnings }
 
 view RiverScreen() at "/" in Layout {
   live name = await Server.river.name()
@@ -20,6 +21,7 @@ view RiverScreen() at "/" in Layout {
   if @now.points.is_empty() {
     <p class="empty">"A coordinator hasn't listed this river's points yet."</p>
   } else {
+    <Warnings now={@now}/>
     <section>
       <h2>"Point by point, going downstream"</h2>
       <ConditionsTable now={@now}/>

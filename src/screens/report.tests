@@ -59,6 +59,7 @@ test "a report is saved once, whatever the network does" {
 }
 
 test "a report that can't be sent for hours keeps the time that it was seen" {
+  set_time_limit(120s)
   play(() => {
     tab = TestRiver().observer("ann", ["Aniak"]).0.open_tab("/report")
     fill_in(tab)

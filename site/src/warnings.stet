@@ -1,0 +1,80 @@
+// The stretches where a jam may be, and the settlements near each.
+import icons { Icon }
+import ../../src/overview { Overview, PointNow, Warning }
+import ./alaska_time
+import ./place { miles_text }
+
+pub view Warnings(now: Overview) {
+  if now.warnings.is_empty() {
+    <p class="alert no-marks">
+      "The reports don't point to a jam at the moment. One can still form anywhere, at any time."
+    </p>
+  } else {
+    <div class="warnings">
+      for warning in now.warnings key warning.bracket {
+        <WarningCard warning={warning} points={now.points}/>
+      }
+    </div>
+  }
+}
+
+pub view WarningCard(warning: Warning, points: [PointNow]) {
+  live upper = points[warning.bracket.upper].point
+  live lower = points[warning.bracket.lower].point
+
+  <article class="card stack jam-card">
+    <p class="kind"><Icon name={icons.triangle_alert}/>"Possible jam"</p>
+    <hgroup>
+      <h2>"Between {@upper.name} and {@lower.name}"</h2>
+      <p>
+        "Mile {miles_text(@upper.mile)} to {miles_text(@lower.mile)}, a {miles_text(@lower.mile - @upper.mile)}-mile stretch"
+      </p>
+    </hgroup>
+    <NearbySettlements warning={warning} points={points}/>
+    <p class="reason muted">{reason(warning, points)}</p>
+  </article>
+}
+
+view NearbySettlements(warning: Warning, points: [PointNow]) {
+  live near = warning.settlements
+  live names = points.map(it => Text(it.point.name))
+
+  <dl class="settlements">
+    <Side label="Just above" names={@near.above.map(i => @names[i])} risk="Water may back up."/>
+    if not @near.inside.is_empty() {
+      <Side
+        label="Inside"
+        names={@near.inside.map(i => @names[i]).join(", ")}
+        risk="The jam may be on either side."
+      />
+    }
+    <Side
+      label="Just below"
+      names={@near.below.map(i => @names[i])}
+      risk="A surge may come if it lets go."
+    />
+  </dl>
+}
+
+view Side(label: Str, names: Text?, risk: Str) {
+  <div>
+    <dt>{label}</dt>
+    <dd class="names">{names else "No settlement listed"}</dd>
+    if names is not none { <dd><small class="muted">{risk}</small></dd> }
+  </div>
+}
+
+fn reason(warning: Warning, points: [PointNow]) -> Text {
+  (upper, lower) = (warning.bracket.upper, warning.bracket.lower)
+  evidence =
+    "Water is rising at {with_time(points[upper])} and falling at {with_time(points[lower])}."
+  silent =
+    points[upper..lower + 1].filter(it => it.condition is :unknown(_)).map(it => it.point.name)
+  if silent.is_empty() { return evidence }
+  "{evidence} With no word from {silent.join(" or ")}, the bracket is wider."
+}
+
+fn with_time(row: PointNow) -> Text {
+  :reporting(sighting) = row.condition else return row.point.name
+  "{row.point.name} ({alaska_time.text(sighting.seen_at)})"
+}

@@ -1,0 +1,64 @@
+import tasks
+import test_tabs { css, open_tab }
+import server/scenarios { becomes_true }
+import ../helpers { TestRiver }
+import ../main { play }
+import ../reports
+
+with scenarios, test_tabs
+
+test "two observers report at once, and a visitor's open page marks the jam between them" {
+  play(() => {
+    river = TestRiver()
+    turns = [
+      (river.observer("ann", ["Bluff"]).0, river.report("Bluff", :moving, :rising, ago: 1h)),
+      (river.observer("bo", ["Tuluksak"]).0, river.report("Tuluksak", :solid, :falling)),
+    ]
+    tab = open_tab("/")
+    _ = tasks.map_index(turns.size, i => turns[i].0.post_call(turns[i].1))
+    expect becomes_true(3s, () => tab.is_visible("Between Bluff and Tuluksak"))
+    expect tab.is_visible("Mile 50 to 90, a 40-mile stretch")
+    expect tab.texts(css(".jam-card dt, .jam-card .names"))
+      == ["Just above", "Kalskag", "Just below", "Tuluksak"]
+    expect tab.texts(css(".reason"))
+      == ["Water is rising at Bluff (Feb 28, 11:00 PM) and falling at Tuluksak (Mar 1, 12:00 AM)."]
+  })
+}
+
+test "silent points widen a bracket, a report narrows it, and withdrawing that widens it again" {
+  play(() => {
+    river = TestRiver()
+    (ann, _) = river.observer("ann", ["Kalskag", "Tuluksak", "Bethel"])
+    _ = ann.send(river.report("Kalskag", :moving, :rising))
+    _ = ann.send(river.report("Tuluksak", :solid, :steady, ago: 12h))
+    _ = ann.send(river.report("Bethel", :solid, :falling))
+    tab = open_tab("/")
+    expect tab.texts(css(".jam-card h2")) == ["Between Kalskag and Bethel"]
+    expect tab.texts(css(".jam-card dt, .jam-card .names"))
+      == ["Just above", "Kalskag", "Inside", "Tuluksak", "Just below", "Bethel"]
+    expect tab.has_text(css(".reason"), "With no word from Bluff or Tuluksak,")
+
+    id = ann.send(river.report("Tuluksak", :solid, :rising))
+    expect becomes_true(3s, () => tab.texts(css(".jam-card h2")) == ["Between Tuluksak and Bethel"])
+    ann.send(Server.reports.withdraw(id))
+    expect becomes_true(3s, () => tab.texts(css(".jam-card h2")) == ["Between Kalskag and Bethel"])
+  })
+}
+
+test "even with the ice gone and the water falling everywhere, nothing is called safe" {
+  play(() => {
+    river = TestRiver()
+    names: [Str] = ["Aniak", "Kalskag", "Bluff", "Tuluksak", "Bethel"]
+    (ann, _) = river.observer("ann", names)
+    for name in names { _ = ann.send(river.report(name, :gone, :falling)) }
+    tab = open_tab("/")
+    expect tab.has_text(css(".no-marks"), "One can still form anywhere, at any time.")
+    for address in ["/", "/log"] {
+      tab.visit(address)
+      shown = tab.screen().lower_ascii()
+      for word in ["safe", "clear", "normal", "no jam", "no risk", "no danger"] {
+        expect not shown.contains(word)
+      }
+    }
+  })
+}
