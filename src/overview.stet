@@ -3,8 +3,9 @@ import fields
 import server/backend { Now }
 import ../share/places { Point }
 import ../share/sightings { Sighting }
-import ./breakup/brackets { Bracket, Settlements }
+import ./breakup/brackets { Settlements }
 import ./breakup/history { History }
+import ./breakup/marks { Mark }
 import ./points
 import ./reports
 import ./state { State }
@@ -17,7 +18,7 @@ pub data PointNow { key id: Text, point: Point, condition: Condition }
 pub PointNow is fields.Fields
 
 // Its positions are in the overview's `points`.
-pub data Warning { bracket: Bracket, settlements: Settlements }
+pub data Warning { mark: Mark, settlements: Settlements }
 
 pub data Overview { as_of: Moment, points: List<PointNow>, warnings: List<Warning> }
 
@@ -25,9 +26,9 @@ export query current(db: State, now: Now) -> Overview by anyone {
   // Sightings are timed to the minute, so this loses nothing, and saves sending a page each tick.
   as_of = now.round_down(1m)
   listed = points.in_order(db)
-  histories = listed.map(it => reports.history_of(db, it.id, as_of, as_of))
+  histories = listed.map(it => reports.history_of(db, it.id, as_of - marks.memory, as_of))
   kinds = listed.map(it => it.point.kind)
-  waters = histories.map(it => it.current(as_of)?.water)
+  frames = marks.replay(histories, as_of, as_of)
   Overview {
     as_of,
     points: List.filled_by(listed.size, i => PointNow {
@@ -35,8 +36,10 @@ export query current(db: State, now: Now) -> Overview by anyone {
       point: listed[i].point,
       condition: condition_at(histories[i], as_of),
     }),
-    warnings: brackets.possible_jams(waters)
-      .map(bracket => Warning { bracket, settlements: brackets.settlements_near(bracket, kinds) }),
+    warnings: frames[0].marks.map(mark => Warning {
+      mark,
+      settlements: brackets.settlements_near(mark.bracket, kinds),
+    }),
   }
 }
 

@@ -5,6 +5,7 @@
   align-content: start; border: 2px solid var(--tone);
   background: color-mix(in srgb, var(--tone) 5%, var(--card));
 }
+.jam-card.unconfirmed { --tone: var(--unconfirmed); border-style: dashed }
 .jam-card h2 { font-size: 1.35rem }
 .kind {
   display: flex; align-items: center; gap: .4rem; color: var(--tone);

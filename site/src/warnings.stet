@@ -4,6 +4,10 @@ import ../../src/overview { Overview, PointNow, Warning }
 import ./alaska_time
 import ./place { miles_text }
 
+pub fn mark_label(is_confirmed: Bool) -> Text {
+  if is_confirmed { "Possible jam" } else { "Jam not ruled out" }
+}
+
 pub view Warnings(now: Overview) {
   if now.warnings.is_empty() {
     <p class="alert no-marks">
@@ -11,7 +15,7 @@ pub view Warnings(now: Overview) {
     </p>
   } else {
     <div class="warnings">
-      for warning in now.warnings key warning.bracket {
+      for warning in now.warnings key warning.mark.bracket {
         <WarningCard warning={warning} points={now.points}/>
       }
     </div>
@@ -19,11 +23,12 @@ pub view Warnings(now: Overview) {
 }
 
 pub view WarningCard(warning: Warning, points: [PointNow]) {
-  live upper = points[warning.bracket.upper].point
-  live lower = points[warning.bracket.lower].point
+  live upper = points[warning.mark.bracket.upper].point
+  live lower = points[warning.mark.bracket.lower].point
+  live is_confirmed = warning.mark.suspicion.unconfirmed_since is none
 
-  <article class="card stack jam-card">
-    <p class="kind"><Icon name={icons.triangle_alert}/>"Possible jam"</p>
+  <article class="card stack jam-card" class.unconfirmed={not @is_confirmed}>
+    <p class="kind"><Icon name={icons.triangle_alert}/>{mark_label(@is_confirmed)}</p>
     <hgroup>
       <h2>"Between {@upper.name} and {@lower.name}"</h2>
       <p>
@@ -65,13 +70,19 @@ view Side(label: Str, names: Text?, risk: Str) {
 }
 
 fn reason(warning: Warning, points: [PointNow]) -> Text {
-  (upper, lower) = (warning.bracket.upper, warning.bracket.lower)
-  evidence =
-    "Water is rising at {with_time(points[upper])} and falling at {with_time(points[lower])}."
-  silent =
-    points[upper..lower + 1].filter(it => it.condition is :unknown(_)).map(it => it.point.name)
-  if silent.is_empty() { return evidence }
-  "{evidence} With no word from {silent.join(" or ")}, the bracket is wider."
+  stretch = points[warning.mark.bracket.upper..warning.mark.bracket.lower + 1]
+  silent = stretch.filter(it => it.condition is :unknown(_)).map(it => it.point.name)
+  if silent.is_empty() { return evidence(warning, points) }
+  "{evidence(warning, points)} With no word from {silent.join(" or ")}, the bracket is wider."
+}
+
+fn evidence(warning: Warning, points: [PointNow]) -> Text {
+  suspicion = warning.mark.suspicion
+  (upper, lower) = (points[suspicion.bracket.upper], points[suspicion.bracket.lower])
+  match suspicion.unconfirmed_since {
+    none => "Water is rising at {with_time(upper)} and falling at {with_time(lower)}."
+    some(since) => "Water was last seen rising at {upper.point.name} and falling at {lower.point.name}. That has been unconfirmed since {alaska_time.text(since)}."
+  }
 }
 
 fn with_time(row: PointNow) -> Text {

@@ -45,6 +45,17 @@ fn next_reporting(waters: [Water?], upper: Size) -> Size? {
   none
 }
 
+// Moves each silent end out to the nearest point that's reporting, or else to the river's end.
+pub fn Bracket.widened(self, waters: [Water?]) -> Bracket {
+  require @lower < waters.size
+  claim result.upper <= @upper and @lower <= result.lower < waters.size
+
+  var upper = @upper, lower = @lower
+  while upper > 0 and waters[upper] is none { upper -= 1 }
+  while lower < waters.size - 1 and waters[lower] is none { lower += 1 }
+  Bracket { upper, lower }
+}
+
 // The settlements that a jam would reach first. One that's at an end of the bracket is above or
 // below the jam, but one that's inside could be on either side.
 pub data Settlements { above: Size?, inside: List<Size>, below: Size? }

@@ -45,6 +45,27 @@ test "silent points widen a bracket, a report narrows it, and withdrawing that w
   })
 }
 
+test "a mark outlasts its observer's silence, until they report again" {
+  play(() => {
+    river = TestRiver()
+    (ann, _) = river.observer("ann", ["Aniak", "Kalskag", "Bluff"])
+    _ = ann.send(river.report("Kalskag", :moving, :rising, ago: 40h))
+    for ago in [40h, 20h, 1h] { _ = ann.send(river.report("Bluff", :solid, :falling, ago)) }
+    _ = ann.send(river.report("Aniak", :gone, :steady))
+    tab = open_tab("/")
+    expect tab.texts(css(".jam-card .kind, .jam-card h2"))
+      == ["Jam not ruled out", "Between Aniak and Bluff"]
+    expect tab.texts(css(".jam-card .names")) == ["Aniak", "Kalskag", "Tuluksak"]
+    expect tab.has_text(
+      css(".reason"),
+      "rising at Kalskag and falling at Bluff. That has been unconfirmed since Feb 27, 8:00 PM.",
+    )
+
+    _ = ann.send(river.report("Kalskag", :gone, :falling))
+    expect becomes_true(3s, () => tab.count(css(".jam-card")) == 0)
+  })
+}
+
 test "even with the ice gone and the water falling everywhere, nothing is called safe" {
   play(() => {
     river = TestRiver()

@@ -1,0 +1,56 @@
+import ../../share/sightings { Sighting }
+import ./history { hour, seen }
+
+// Describes the marks at an hour. "1-2" is a possible jam, and "1-2?" is one that isn't ruled out.
+fn marks_at(at_hour: Int, points: [List<Sighting>]) -> Text {
+  frames = replay(points.map(sightings => History(sightings)), hour(at_hour), hour(at_hour))
+  frames[0].marks.map(describe).join(" ")
+}
+
+fn describe(mark: Mark) -> Text {
+  doubt = if mark.suspicion.unconfirmed_since is none { "" } else { "?" }
+  "{mark.bracket.upper}-{mark.bracket.lower}{doubt}"
+}
+
+test "when the lower end goes silent, the bracket reaches the next point, whatever that reports" {
+  (next, expected) = each((Water.falling, "0-2"), (Water.steady, "0-2?"), (Water.rising, "0-2?"))
+  points: List<List<Sighting>> = [
+    [seen(0, :rising), seen(10, :rising)],
+    [seen(0, :falling)],
+    [seen(10, next)],
+  ]
+  expect marks_at(11, points) == "0-1"
+  expect marks_at(12, points) == expected
+}
+
+test "when the upper end goes silent, the bracket reaches the point before" {
+  expect marks_at(12, [[], [seen(9, :steady)], [seen(0, :rising)], [seen(9, :falling)]]) == "1-3?"
+}
+
+test "when everyone goes silent, the mark covers the river for three days" {
+  points: List<List<Sighting>> = [[], [seen(0, :rising)], [seen(0, :falling)], []]
+  expect marks_at(each(12, 83), points) == "0-3?"
+  expect marks_at(84, points) == ""
+}
+
+test "a report from either end, or from between them, settles it" {
+  (rose, fell) = (seen(0, :rising), seen(0, :falling))
+  expect marks_at(20, [[rose, seen(20, :steady)], [], [fell]]) == ""
+  expect marks_at(20, [[rose], [], [fell, seen(20, :rising)]]) == ""
+  expect marks_at(20, [[rose], [seen(20, :falling)], [fell]]) == "0-1?"
+
+  // It stays settled when that report gets old too.
+  expect marks_at(each(20, 40), [[rose], [seen(20, :steady)], [fell]]) == ""
+}
+
+test "sightings that were never current together mark nothing" {
+  expect marks_at(12, [[seen(12, :rising)], [seen(0, :falling)]]) == ""
+}
+
+test "a replay agrees with asking afresh at any hour" (sent: List<(u8, u8, Water)>, asked: u8) {
+  var points = List.filled(4, List<Sighting>())
+  for (point, at_hour, water) in sent { points[point % 4].push(seen(at_hour / 2, water)) }
+  histories = points.map(sightings => History(sightings))
+  frame = replay(histories, hour(0), hour(255)).last_where(it => it.at <= hour(asked)) else never
+  expect frame.marks.map(describe).join(" ") == marks_at(asked, points)
+}
