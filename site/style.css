@@ -41,3 +41,4 @@ fieldset[name=code] { display: contents }
 tr:has(.withdrawn) :is(.reading, .seen) { text-decoration: line-through; opacity: .6 }
 q { overflow-wrap: anywhere }
 .narrow-screen { width: 100%; max-width: 34rem; margin-inline: auto }
+.practice { padding: .5rem .9rem; border-radius: var(--radius); background: light-dark(#fdf0c4, #43360f) }

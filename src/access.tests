@@ -17,6 +17,7 @@ test "each route keeps users apart" with scenarios {
     :shared("/_calls/account/join"),
     :shared("/_calls/reset/*"),
     :shared("/_calls/overview/current"),
+    :shared("/_calls/practice/is_on"),
     :shared("/_calls/reports/log"),
     :shared("/_calls/river/name"),
   ])
@@ -67,6 +68,7 @@ fn set_up_users(name: Str) -> Customer {
       "/_calls/assignments/*",
       "/_calls/people/*",
       "/_calls/points/*",
+      "/_calls/practice/* except /_calls/practice/is_on",
       "/_calls/river/rename",
     ],
     refused: [(signed_out, "/_calls/account/my_email"), (clerk, only_for_admins)],

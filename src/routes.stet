@@ -7,6 +7,7 @@ import ./assignments
 import ./overview
 import ./people
 import ./points
+import ./practice
 import ./reports
 import ./reset
 import ./river
@@ -26,6 +27,7 @@ pub fn add(edit router: backend.Router) {
   overview.add_routes(edit router)
   people.add_routes(edit router)
   points.add_routes(edit router)
+  practice.add_routes(edit router)
   reports.add_routes(edit router)
   reset.add_routes(edit router)
   river.add_routes(edit router)

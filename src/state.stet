@@ -45,6 +45,7 @@ pub ReportIndexes is store.Indexes<Text, Report> {
 
 pub type State {
   pub river_name: PlaceName = "The river",
+  pub is_practice: Bool = false,
   pub names: store.Table<Text, UserName> = store.Table(),  // by user id
   pub points: store.Table<Text, SavedPoint, store.InMemory, PointIndexes> = store.Table(),
   pub reports: store.Table<Text, Report, store.InMemory, ReportIndexes> = store.Table(),
@@ -73,14 +74,15 @@ pub State is saved_state.Stored {
   // This runs after every change, whichever mutation, job or sign-up made it. If a rule is broken,
   // nothing is saved. To add a rule, copy one of these, and test it in state.tests.
   fn rules(before: State, after: State, edit tx: saved_state.Tx) {
-    State { river_name, names, points, reports } = after
+    State { river_name, is_practice, names, points, reports } = after
     is_coordinator = tx.role >= Role.coordinator.rank()
 
     only_own_name = names.all_changes(before.names, (member_id, _, _) => member_id == tx.user_id)
     tx.guard_rule("only a coordinator sets someone else's name", only_own_name or is_coordinator)
 
-    is_same_river =
-      river_name == before.river_name and points.all_changes(before.points, (_, _, _) => false)
+    is_same_river = river_name == before.river_name
+      and is_practice == before.is_practice
+      and points.all_changes(before.points, (_, _, _) => false)
     kept_river =
       tx.keeps_rule("only a coordinator sets up the river", is_same_river or is_coordinator)
     proved require kept_river
@@ -107,8 +109,19 @@ pub State is saved_state.Stored {
       new_report == Report { ..previous, is_withdrawn: true }
     })
 
-    kept_record = tx.keeps_rule("a report is never edited or erased", only_withdrawn)
+    ends_practice = before.is_practice and not is_practice
+    kept_record =
+      tx.keeps_rule("a report is never edited or erased", only_withdrawn or ends_practice)
     proved require kept_record
+
+    stays_apart = match (before.is_practice, is_practice) {
+      (false, true) => before.points.size() == 0
+      (true, false) => reports.size() == 0
+      else => true
+    }
+
+    kept_apart = tx.keeps_rule("made-up reports never mix with real ones", stays_apart)
+    proved require kept_apart
 
     only_own = reports.all_old_rows(before.reports, report => {
       report.author_id == tx.user_id and before.is_assigned(tx.user_id, report.point_id)

@@ -23,9 +23,9 @@ fn withdraw(edit db: State, id: Str) {
 
 // Returns the name of the rule that stops this edit, or none if it's allowed. Cora is the only
 // coordinator.
-fn broken_by(user_id: Str, make_edit: fn(edit State)) -> Text? {
+fn broken_by(user_id: Str, is_practice: Bool = false, make_edit: fn(edit State)) -> Text? {
   role: Role = if user_id == "cora" { :coordinator } else { :observer }
-  before = sample_state()
+  before = State { ..sample_state(), is_practice }
   var after = copy before, tx = saved_state.fake_tx(user_id, Moment.epoch(), role.rank())
   make_edit(edit after)
   saved_state.run_rules(before, after, edit tx)
@@ -85,4 +85,10 @@ test "only its observer or a coordinator withdraws a report" {
 
 test "every report's point is listed" {
   expect broken_by("cora", db => db.points.remove("aniak")) == "every report's point is listed"
+}
+
+test "made-up reports never mix with real ones" {
+  rule = "made-up reports never mix with real ones"
+  expect broken_by("cora", db => { db.is_practice = true }) == rule
+  expect broken_by("cora", is_practice: true, db => { db.is_practice = false }) == rule
 }

@@ -4,11 +4,14 @@ import router
 import widgets/dialog
 import widgets/toasts
 import ../../src/account { Profile }
+import ../../src/practice
+import ./practice_controls { PracticeBanner }
 import ./sign_in { SignInAgain }
 
 // Goes around every screen.
 pub view Layout(children: view()) {
   live me = await Server.account.me()
+  live is_practice = await Server.practice.is_on()
 
   task live { await Server.follow_changes() }
 
@@ -18,7 +21,10 @@ pub view Layout(children: view()) {
   // An invisible screen keeps its typing and its scroll position.
   <div class="shell" class.signed-out={Server.session_ended}>
     <TopBar me={@me}/>
-    <main class="flow">children()</main>
+    <main class="flow">
+      if @is_practice { <PracticeBanner may_end={@me?.is_coordinator == true}/> }
+      children()
+    </main>
   </div>
   <dialog.ConfirmDialog/>
   <toasts.ToastList/>

@@ -12,6 +12,7 @@ import ./layout { Layout }
 import ./observer_picker { ObserverPicker }
 import ./place { Place }
 import ./point_forms { EditPointDialog, NewPointDialog, RiverNameDialog }
+import ./practice_controls { PracticeOffer }
 
 view PointsScreen() at "/points" in Layout {
   live listed = await Server.assignments.list()
@@ -50,6 +51,7 @@ view PointsScreen() at "/points" in Layout {
     }
   </data_table.Table>
   <data_table.Footer table={@table}/>
+  if @listed.is_empty() { <PracticeOffer/> }
   if @is_adding { <NewPointDialog on.close={@is_adding = false}/> }
   if @is_naming {
     <RiverNameDialog name={@river_name} on.close={@is_naming = false}/>
