@@ -15,6 +15,11 @@ pub fn moment_at(day: time.Date, clock: time.TimeOfDay) -> Moment {
   locale.moment_at(day, clock, zone) else unknown_zone()
 }
 
+// The midnight at which this day ends.
+pub fn end_of(day: time.Date) -> Moment {
+  moment_at(day.plus_days(1) else day, time.TimeOfDay.from_ms_since_midnight(0))
+}
+
 // As in "May 4".
 pub fn day_text(at: Moment) -> Text { locale.moment_date(at, :month_and_day, zone) }
 

@@ -1,14 +1,17 @@
 // The first screen, which anyone may see.
 import ../../src/overview
 import ../../src/river
+import ../../src/timeline { Days }
 import ./alaska_time
 import ./conditions { ConditionsTable, OutOfDateAlert }
+import ./diagram_section { DiagramSection }
 import ./layout { Layout }
 import ./warnings { Warnings }
 
-view RiverScreen() at "/" in Layout {
+view RiverScreen(edit days: Days = 3, edit until: Moment? = none) at "/" in Layout {
   live name = await Server.river.name()
   live now = await Server.overview.current()
+  live shown = await Server.timeline.ending(@until, @days)
   live reporting = @now.points.count(row => row.condition is :reporting(_))
 
   <hgroup>
@@ -22,6 +25,7 @@ view RiverScreen() at "/" in Layout {
     <p class="empty">"A coordinator hasn't listed this river's points yet."</p>
   } else {
     <Warnings now={@now}/>
+    <DiagramSection shown={@shown} now={@now.as_of} days={edit @days} until={edit @until}/>
     <section>
       <h2>"Point by point, going downstream"</h2>
       <ConditionsTable now={@now}/>

@@ -1,0 +1,88 @@
+// The diagram, with its key and the controls that choose which days it shows.
+import icons { Icon }
+import time
+import widgets/tooltips
+import ../../share/sightings { Ice, Water }
+import ../../src/timeline { Days, Timeline }
+import ./alaska_time
+import ./diagram { Diagram }
+import ./readings { IceReading, UnknownReading, WaterReading }
+import ./warnings { mark_label }
+
+const day_choices: List<Days> = [1, 3, 7, 14]
+
+// `until` is none while the diagram follows the present.
+pub view DiagramSection(shown: Timeline, now: Moment, edit days: Days, edit until: Moment?) {
+  <section>
+    <header>
+      <hgroup>
+        <h2>"The breakup, traveling down the river"</h2>
+        <p class="period">
+          "{alaska_time.text_with_year(shown.start)} to "
+          if shown.is_current { "now" } else { {alaska_time.text(shown.end)} }
+        </p>
+      </hgroup>
+      <div class="segmented" role="group" aria-label="Days shown">
+        for choice in day_choices {
+          <button aria-pressed={choice == @days} on.click={@days = choice}>
+            {choice.with_noun("day", "days")}
+          </button>
+        }
+      </div>
+      <Paging shown={shown} now={now} until={edit @until}/>
+    </header>
+    <Diagram shown={shown}/>
+    <Key/>
+    <tooltips.Tooltips/>
+  </section>
+}
+
+view Paging(shown: Timeline, now: Moment, edit until: Moment?) {
+  // Coming back to about the present follows it again, or else new reports would go unseen.
+  fn go_later() {
+    length = shown.end - shown.start
+    next = shown.end + length
+    @until = if next + length / 2 >= now { none } else { next }
+  }
+
+  fn go_to(day: time.Date) {
+    @until = if day >= alaska_time.day_of(now) { none } else { alaska_time.end_of(day) }
+  }
+
+  <div class="row paging">
+    <button class="icon" aria-label="Earlier" on.click={@until = shown.start}>
+      <Icon name={icons.chevron_left}/>
+    </button>
+    <input
+      type="date"
+      aria-label="Last day shown"
+      value={alaska_time.day_of(shown.end - 1ms)}
+      on.change={go_to(value)}
+    />
+    <button class="icon" aria-label="Later" disabled={shown.is_current} on.click={go_later()}>
+      <Icon name={icons.chevron_right}/>
+    </button>
+    <button disabled={@until is none} on.click={@until = none}>"Now"</button>
+  </div>
+}
+
+view Key() {
+  <div class="row key">
+    <div class="row">
+      <strong>"Ice"</strong>
+      for ice in Ice.all { <IceReading ice={ice}/> }
+      <UnknownReading/>
+    </div>
+    <div class="row">
+      <strong>"Water"</strong>
+      for water in Water.all { <WaterReading water={water}/> }
+    </div>
+    <div class="row">
+      <span class="reading"><span class="swatch front-line"></span>"Breakup front"</span>
+      <span class="reading"><span class="swatch marked"></span>{mark_label(true)}</span>
+      <span class="reading">
+        <span class="swatch marked unconfirmed"></span>{mark_label(false)}
+      </span>
+    </div>
+  </div>
+}

@@ -1,0 +1,65 @@
+import test_tabs { BrowserTab, css, open_tab }
+import server/scenarios { wait }
+import ../helpers { TestRiver }
+import ../main { play }
+
+with scenarios, test_tabs
+
+// Over the last day, the ice lets go at Aniak and then at Kalskag, and may have jammed below there.
+fn report_a_breakup() {
+  river = TestRiver()
+  (ann, _) = river.observer("ann", ["Aniak", "Kalskag", "Tuluksak"])
+  _ = ann.send(river.report("Aniak", :moving, :steady, ago: 18h))
+  _ = ann.send(river.report("Kalskag", :gone, :rising, ago: 6h))
+  _ = ann.send(river.report("Kalskag", :solid, :steady, ago: 42h))
+  _ = ann.send(river.report("Tuluksak", :solid, :falling, ago: 3h))
+}
+
+fn attributes(tab: BrowserTab, selector: Str, names: [Str]) -> Text {
+  names.map(name => tab.attribute(css(selector), name) else "missing").join(" ")
+}
+
+test "each sighting, the front and the possible jam are drawn at their time and place" {
+  play(() => {
+    report_a_breakup()
+    tab = open_tab("/?days=1")
+    expect tab.texts(css(".axis li"))
+      == ["Aniak 0", "Kalskag 30", "Bluff 50", "Tuluksak 90", "Bethel 140"]
+
+    // 140 miles take 380 pixels, so miles 0, 30 and 90 are 44, 125 and 288 pixels down.
+    box: [Str] = ["x", "width", "y", "height"]
+    expect attributes(tab, ".spell.ice-moving", box) == "25% 50% 38 12"
+    expect attributes(tab, ".spell.ice-gone", box) == "75% 25% 119 12"
+    expect attributes(tab, ".spell.ice-solid", box) == "87.5% 12.5% 282 12"
+    expect attributes(tab, ".sighting:has(.rising)", ["x", "y"]) == "75% 125"
+    expect attributes(tab, ".sighting:has(.falling)", ["x", "y"]) == "87.5% 288"
+    expect attributes(tab, ".front", ["x1", "y1", "x2", "y2"]) == "25% 44 75% 125"
+    expect attributes(tab, ".episode", box) == "87.5% 12.5% 125 163"
+    expect attributes(tab, ".episode", ["data-tip"]) == "Possible jam between Kalskag and Tuluksak"
+
+    tab.hover(css(".sighting .rising"))
+    wait(1s)
+    expect tab.is_visible("Kalskag, Feb 28, 6:00 PM: ice gone, water rising")
+  })
+}
+
+test "looking back moves the diagram, but the warning above it stays in the present" {
+  play(() => {
+    report_a_breakup()
+    tab = open_tab("/")
+    expect tab.texts(css(".date")) == ["Feb 26", "Feb 27", "Feb 28"]
+    tab.click("1 day")
+    tab.click("Earlier")
+    tab.reload()
+    expect tab.texts(css(".period")) == ["Feb 27, 2027, 12:00 AM to Feb 28, 12:00 AM"]
+    expect attributes(tab, ".spell", ["x", "width", "y"]) == "25% 50% 119"
+    expect tab.count(css(".episode")) == 0 and tab.is_visible("Between Kalskag and Tuluksak")
+
+    tab.type("Last day shown", "2027-02-26")
+    tab.press("enter")
+    expect tab.texts(css(".date")) == ["Feb 26"]
+    tab.click("Later")
+    tab.click("Later")
+    expect tab.address() == "/?days=1" and tab.has_text(css(".period"), "to now")
+  })
+}
