@@ -23,6 +23,8 @@ fieldset[name=code] { display: contents }
   --unconfirmed: light-dark(#935700, #f2b84b);
 }
 
+.place a { font-weight: 600 }
+.summary dd:first-of-type { font-size: 1.4rem }
 .two-lines small { display: block }
 
 .reading { display: inline-flex; align-items: center; gap: .45em; white-space: nowrap }

@@ -6,6 +6,7 @@ import ./layout { Layout }
 import ./account_screen
 import ./log_screen
 import ./people_screen
+import ./place_screen
 import ./points_screen
 import ./report_screen
 import ./reset_screens

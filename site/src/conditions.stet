@@ -19,7 +19,7 @@ pub view ConditionsTable(now: Overview) {
       match field {
         "river" => <Readings condition={row.condition}/>
         "seen" => <LastSeen condition={row.condition} as_of={now.as_of}/>
-        else => <Place point={row.point}/>
+        else => <Place id={row.id} point={row.point}/>
       }
     }
   </data_table.Table>

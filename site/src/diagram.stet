@@ -16,7 +16,7 @@ pub view Diagram(shown: Timeline) {
     <ol class="axis" aria-label="Points and their miles">
       for i, lane in shown.lanes {
         <li style.top="{@heights[i]}px" class={lane.point.kind.name}>
-          <span class="name">{lane.point.name}</span>
+          <a class="name" href="/at/{lane.id}">{lane.point.name}</a>
           " "
           <small class="muted">{miles_text(lane.point.mile)}</small>
         </li>

@@ -6,9 +6,9 @@ pub fn miles_text(miles: Miles) -> Text {
   if miles.units % 10 == 0 { "{miles.units / 10}" } else { "{miles}" }
 }
 
-pub view Place(point: Point) {
+pub view Place(id: Str, point: Point) {
   <div class="place two-lines">
-    <strong>{point.name}</strong>
+    <a href="/at/{id}">{point.name}</a>
     " "
     <small class="muted">
       "Mile {miles_text(point.mile)}"

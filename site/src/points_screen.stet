@@ -46,7 +46,7 @@ view PointsScreen() at "/points" in Layout {
       match field {
         "actions" => <PointButtons listed={ListedPoint { id: row.id, point: row.point }}/>
         "observers" => <ObserverPicker assignment={row} everyone={@everyone}/>
-        else => <Place point={row.point}/>
+        else => <Place id={row.id} point={row.point}/>
       }
     }
   </data_table.Table>

@@ -28,7 +28,7 @@ pub view ReportLog(log: ServerPage<LogEntry>, shows_point: Bool = true, on.query
     view cell(entry, field) {
       match field {
         "seen" => <SeenCell entry={entry}/>
-        "point" => <Place point={entry.place.point}/>
+        "point" => <Place id={entry.place.id} point={entry.place.point}/>
         "ice" => <IceReading ice={entry.sighting.ice}/>
         "water" => <WaterReading water={entry.sighting.water}/>
         "note" => if not entry.note.is_blank() { <q>{entry.note}</q> }

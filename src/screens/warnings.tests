@@ -74,7 +74,7 @@ test "even with the ice gone and the water falling everywhere, nothing is called
     for name in names { _ = ann.send(river.report(name, :gone, :falling)) }
     tab = open_tab("/")
     expect tab.has_text(css(".no-marks"), "One can still form anywhere, at any time.")
-    for address in ["/", "/log"] {
+    for address in ["/", "/log", "/at/{river.id("Aniak")}"] {
       tab.visit(address)
       shown = tab.screen().lower_ascii()
       for word in ["safe", "clear", "normal", "no jam", "no risk", "no danger"] {
