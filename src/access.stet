@@ -1,8 +1,9 @@
 // Who may see and do what. Whatever is only for coordinators takes `Staff` instead.
 import calls
 import server/backend { User }
+import server/private_rows { Private }
 import ./roles { Role }
-import ./state { Report, State }
+import ./state { Phone, Report, State }
 
 pub fn is_coordinator(rank: Int) -> Bool { rank >= Role.coordinator.rank() }
 
@@ -29,4 +30,14 @@ pub fn author_name(db: State, user: User?, report: Report) -> Text? {
   known = try user
   if known.id != report.author_id and not is_coordinator(known.role) { return none }
   db.names.get(report.author_id)
+}
+
+// Returns none if this user may not see the number.
+pub fn phone(user: User, stored: Private<Phone>) -> Phone? {
+  claim if result is not none {
+    stored.owner == user.id or user.role >= Role.coordinator.rank()
+  }
+
+  if stored.owner != user.id and not is_coordinator(user.role) { return none }
+  stored.read(private_rows.read_as(stored.owner))
 }

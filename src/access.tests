@@ -1,12 +1,17 @@
+import calls { Edit }
+import test_tabs
 import server/access_test { Customer }
-import server/scenarios { anonymous }
+import server/scenarios { TestClient, anonymous }
 import server/two_worlds
 import ../share/places { Mile, Point }
 import ./account { joined, signed_in }
 import ./assignments
+import ./helpers { TestRiver }
 import ./main { play }
 import ./people { id_of, invited }
+import ./phones
 import ./points
+import ./practice
 import ./reports { NewReport }
 
 // This fails if a user can see or change what's another's, or use what's only for coordinators. It
@@ -24,13 +29,12 @@ test "each route keeps users apart" with scenarios {
   ])
 }
 
-// The test above lets a `:shared` route send anything. This one plays a scene twice, changing only
-// a secret, and fails if any route then sends an outsider something different. Copy it for each
-// thing that your app hides, such as a private title or a bid.
+// The test above lets a `:shared` route send anything. These play a scene twice, changing only a
+// secret, and fail if any route then sends an outsider something different.
 test "only coordinators can tell what an observer's email address is" with scenarios {
   set_time_limit(5m)
   two_worlds.run(play, worlds => {
-    (admin, (bo, _)) = (signed_in("admin"), invited("bo"))
+    (admin, bo) = (signed_in("admin"), outsider())
     _ = worlds.secretly_either(
       owner: admin,
       outsiders: [bo, anonymous()],
@@ -38,6 +42,43 @@ test "only coordinators can tell what an observer's email address is" with scena
       () => admin.post_call(Server.people.invite("Ann", "amy@example.com", :observer)),
     )
   })
+}
+
+test "only coordinators can tell what an observer's phone number is" with scenarios {
+  set_time_limit(5m)
+  two_worlds.run(play, worlds => {
+    (river, bo) = (TestRiver(), outsider())
+    (ann, _) = river.observer("ann", ["Aniak"])
+    _ = ann.send(river.report("Aniak", :solid, :rising))
+    _ = worlds.secretly_either(
+      owner: ann,
+      outsiders: [bo, anonymous()],
+      () => ann.post_call(Server.phones.set_mine(Edit.of("", "555-0101"))),
+      () => ann.post_call(Server.phones.set_mine(Edit.of("", "555-0202"))),
+    )
+  })
+}
+
+test "only coordinators are sent the name of someone else who reported" with scenarios, test_tabs {
+  play(() => {
+    river = TestRiver()
+    (observer, id) = river.observer("wassilie", ["Aniak"])
+    _ = observer.send(river.report("Aniak", :solid, :rising))
+    for (client, may_know) in [(river.cora, true), (outsider(), false), (anonymous(), false)] {
+      tab = client.open_tab("/")
+      tab.click("Log")
+      expect tab.received_text().contains("wassilie") == may_know
+      expect not tab.received_text().contains(id)
+    }
+  })
+}
+
+// An observer who has tried the two calls that `two_worlds` can't make up by itself.
+fn outsider() -> TestClient {
+  (bo, _) = invited("bo")
+  _ = bo.post_call(Server.practice.start())
+  _ = bo.post_call(Server.practice.end())
+  bo
 }
 
 // List what a lower role may use after `except`, so that a route that's added later is refused too.
@@ -61,6 +102,9 @@ fn set_up_users(name: Str) -> Customer {
     admin.send(Server.assignments.add(point_id, id))
     _ = client.send(Server.reports.send(NewReport { point_id, ice: :solid, water: :steady }))
   }
+
+  // The test repeats the set-up's requests, and this is one that nothing later depends on.
+  _ = admin.send(Server.points.add(Point { name: "Mile {mile} Slough", mile: mile + 1 }))
 
   Customer {
     people: [user],

@@ -6,6 +6,7 @@ import ./account_mail
 import ./assignments
 import ./overview
 import ./people
+import ./phones
 import ./points
 import ./practice
 import ./reports
@@ -27,6 +28,7 @@ pub fn add(edit router: backend.Router) {
   assignments.add_routes(edit router)
   overview.add_routes(edit router)
   people.add_routes(edit router)
+  phones.add_routes(edit router)
   points.add_routes(edit router)
   practice.add_routes(edit router)
   reports.add_routes(edit router)

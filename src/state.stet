@@ -1,6 +1,7 @@
 // What the server saves, and the rules that it follows. Rows are held in memory, and each change is
 // synced to a log on disk before the reply is sent.
 import server/members
+import server/private_rows { Private }
 import server/saved_state
 import server/store
 import ../share/places { PlaceName, Point }
@@ -10,6 +11,8 @@ import ./roles { Role }
 // A form shows the message that follows each `where`.
 pub type UserName = Text
   where not it.is_blank() and it.char_count() <= 100, "Enter a name of up to 100 characters."
+
+pub type Phone = Text where it.char_count() <= 40, "Enter a number of up to 40 characters."
 
 pub data SavedPoint { point: Point, observer_ids: List<Text> = [] }
 
@@ -46,7 +49,8 @@ pub ReportIndexes is store.Indexes<Text, Report> {
 pub type State {
   pub river_name: PlaceName = "The river",
   pub is_practice: Bool = false,
-  pub names: store.Table<Text, UserName> = store.Table(),  // by user id
+  pub names: store.Table<Text, UserName> = store.Table(),         // by user id
+  pub phones: store.Table<Text, Private<Phone>> = store.Table(),  // by user id
   pub points: store.Table<Text, SavedPoint, store.InMemory, PointIndexes> = store.Table(),
   pub reports: store.Table<Text, Report, store.InMemory, ReportIndexes> = store.Table(),
 }
@@ -74,11 +78,16 @@ pub State is saved_state.Stored {
   // This runs after every change, whichever mutation, job or sign-up made it. If a rule is broken,
   // nothing is saved. To add a rule, copy one of these, and test it in state.tests.
   fn rules(before: State, after: State, edit tx: saved_state.Tx) {
-    State { river_name, is_practice, names, points, reports } = after
+    State { river_name, is_practice, names, phones, points, reports } = after
     is_coordinator = tx.role >= Role.coordinator.rank()
 
     only_own_name = names.all_changes(before.names, (member_id, _, _) => member_id == tx.user_id)
     tx.guard_rule("only a coordinator sets someone else's name", only_own_name or is_coordinator)
+
+    only_own_phone = phones.all_changes(before.phones, (id, _, _) => id == tx.user_id)
+      and phones.all_new_values(before.phones, phone => phone.owner, id => id == tx.user_id)
+    kept_phones = tx.keeps_rule("only its owner sets a phone number", only_own_phone)
+    proved require kept_phones
 
     is_same_river = river_name == before.river_name
       and is_practice == before.is_practice

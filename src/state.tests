@@ -92,3 +92,10 @@ test "made-up reports never mix with real ones" {
   expect broken_by("cora", db => { db.is_practice = true }) == rule
   expect broken_by("cora", is_practice: true, db => { db.is_practice = false }) == rule
 }
+
+test "only its owner sets a phone number" {
+  rule = "only its owner sets a phone number"
+  expect broken_by("ann", db => db.phones.put("ann", Private("ann", Phone("555")))) is none
+  expect broken_by("cora", db => db.phones.put("ann", Private("cora", Phone("555")))) == rule
+  expect broken_by("ann", db => db.phones.put("ann", Private("bo", Phone("555")))) == rule
+}

@@ -1,16 +1,48 @@
 // A user's own account.
+import editing { Draft }
+import widgets/toasts
 import ../../src/account
+import ../../src/phones { Phone }
 import ./layout { Field, Layout }
 
 view AccountScreen() at "/account" in Layout {
   live email = await Server.account.my_email()
-  var is_changed = false
+  live phone = await Server.phones.mine()
 
   <title>"Your account"</title>
-  <header>
-    <hgroup><h1>"Your account"</h1><p>{@email}</p></hgroup>
-    <button on.click={Server.sign_out("/")}>"Sign out"</button>
-  </header>
+  <div class="stack narrow-screen">
+    <div class="row">
+      <hgroup><h1>"Your account"</h1><p>{@email}</p></hgroup>
+      <button class="end" on.click={Server.sign_out("/")}>"Sign out"</button>
+    </div>
+    <PhoneForm phone={@phone}/>
+    <PasswordForm/>
+  </div>
+}
+
+view PhoneForm(phone: Phone) {
+  var draft = Draft.of(phone)
+
+  <form
+    class="card"
+    edits={edit @draft}
+    key={1}
+    on.submit={
+      await Server.phones.set_mine(form)
+      toasts.show("Your number has been saved.")
+    }
+  >
+    <Field label="Phone" type="tel" autocomplete="tel" value={edit @draft}/>
+    <small class="muted">
+      "Only coordinators see this. They may call if your point goes silent."
+    </small>
+    <button class="primary">"Save number"</button>
+  </form>
+}
+
+view PasswordForm() {
+  var is_changed = false
+
   <form
     class="card"
     on.submit={
@@ -34,7 +66,7 @@ view AccountScreen() at "/account" in Layout {
       required
       autocomplete="new-password"
     />
-    <button class="primary">"Change password"</button>
+    <button>"Change password"</button>
     <p role="status">
       if @is_changed { "Your password has been changed." }
     </p>

@@ -1,15 +1,24 @@
 // The staff's list of accounts. For anyone else the query is refused, and they get the error page.
 import ../../src/account
+import ../../src/assignments
+import ../../src/overview
 import ../../src/people { Person }
 import ../../src/roles { Role }
+import ./call_list { CallList }
 import ./layout { Field, Layout }
 
 view PeopleScreen() at "/people" in Layout {
   live everyone = await Server.people.list()
   live is_admin = await Server.account.is_admin()
+  live now = await Server.overview.current()
+  live assigned = await Server.assignments.list()
 
   <title>"People"</title>
   <h1>"People"</h1>
+  <section>
+    <h2>"Silent points, and who to call"</h2>
+    <CallList now={@now} assigned={@assigned} everyone={@everyone}/>
+  </section>
   <ul class="list">
     for person in @everyone { <PersonRow person={person} is_admin={@is_admin}/> }
   </ul>
