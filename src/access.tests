@@ -73,11 +73,12 @@ test "only coordinators are sent the name of someone else who reported" with sce
   })
 }
 
-// An observer who has tried the two calls that `two_worlds` can't make up by itself.
+// An observer who has tried the calls that `two_worlds` can't make up by itself.
 fn outsider() -> TestClient {
   (bo, _) = invited("bo")
   _ = bo.post_call(Server.practice.start())
   _ = bo.post_call(Server.practice.end())
+  _ = bo.post_call(Server.phones.set_mine(Edit.of("", "555-0101")))
   bo
 }
 
@@ -102,9 +103,6 @@ fn set_up_users(name: Str) -> Customer {
     admin.send(Server.assignments.add(point_id, id))
     _ = client.send(Server.reports.send(NewReport { point_id, ice: :solid, water: :steady }))
   }
-
-  // The test repeats the set-up's requests, and this is one that nothing later depends on.
-  _ = admin.send(Server.points.add(Point { name: "Mile {mile} Slough", mile: mile + 1 }))
 
   Customer {
     people: [user],

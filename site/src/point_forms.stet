@@ -4,7 +4,7 @@ import widgets/dialog
 import ../../share/places { ListedPoint, PlaceName, Point, PointKind }
 import ../../src/points
 import ../../src/river
-import ./layout { Field }
+import ./layout { DialogButtons, Field }
 
 pub view NewPointDialog(on.close) {
   var draft = Draft<Point>.blank()
@@ -20,7 +20,7 @@ pub view NewPointDialog(on.close) {
     >
       <h2>"New point"</h2>
       <PointFields point={edit @draft}/>
-      <Buttons accept="Add" on.cancel={on.close()}/>
+      <DialogButtons accept="Add" on.cancel={on.close()}/>
     </form>
   </dialog.Dialog>
 }
@@ -39,7 +39,7 @@ pub view EditPointDialog(listed: ListedPoint, on.close) {
     >
       <h2>"Edit the point"</h2>
       <PointFields point={edit @draft}/>
-      <Buttons accept="Save" on.cancel={on.close()}/>
+      <DialogButtons accept="Save" on.cancel={on.close()}/>
     </form>
   </dialog.Dialog>
 }
@@ -57,16 +57,9 @@ pub view RiverNameDialog(name: PlaceName, on.close) {
       }
     >
       <Field label="The river's name" value={edit @draft} required autofocus/>
-      <Buttons accept="Save" on.cancel={on.close()}/>
+      <DialogButtons accept="Save" on.cancel={on.close()}/>
     </form>
   </dialog.Dialog>
-}
-
-view Buttons(accept: Str, on.cancel) {
-  <footer>
-    <button type="button" on.click={on.cancel()}>"Cancel"</button>
-    <button class="primary">{accept}</button>
-  </footer>
 }
 
 view PointFields(edit point: Draft<Point>) {
