@@ -2,7 +2,7 @@
 
 pub table Ice | label: Str | hint: Str {
   solid       | "Solid"    | "Holding still"
-  moving      | "Moving"   | "Shifting or running"
+  moving      | "Moving"   | "On the move"
   gone        | "Gone"     | "Open water"
 }
 

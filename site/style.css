@@ -24,10 +24,12 @@ fieldset[name=code] { display: contents }
 }
 
 .place a { font-weight: 600 }
-.summary dd:first-of-type { font-size: 1.4rem }
+.summary { margin-bottom: .5rem }
+.summary dd:first-of-type { font-size: clamp(1.15rem, 4vw, 1.4rem); line-height: 1.3 }
 .two-lines small { display: block }
 
-.reading { display: inline-flex; align-items: center; gap: .45em; white-space: nowrap }
+.reading { display: inline-flex; align-items: center; gap: .45em; vertical-align: middle; white-space: nowrap }
+.readings { display: inline-flex; flex-wrap: wrap; align-items: center }
 .readings .reading { min-width: 6em }
 .reading svg { width: 1.1em; height: 1.1em }
 .swatch { display: inline-block; flex: none; width: 1.4em; height: .8em; border: 1px solid var(--ice-edge); border-radius: 2px }
@@ -44,3 +46,9 @@ tr:has(.withdrawn) :is(.reading, .seen) { text-decoration: line-through; opacity
 q { overflow-wrap: anywhere }
 .narrow-screen { width: 100%; max-width: 34rem; margin-inline: auto }
 .practice { padding: .5rem .9rem; border-radius: var(--radius); background: light-dark(#fdf0c4, #43360f) }
+.own-name { max-width: 22vw; overflow: hidden; text-overflow: ellipsis; white-space: nowrap }
+.fine-print { display: block; margin-top: 2rem; font-size: .8rem; text-align: center }
+.calls li { flex-wrap: wrap }
+.calls li > div { flex: 1 1 16rem }
+.row-buttons { display: flex; justify-content: end }
+.row-buttons button { margin: 0 }

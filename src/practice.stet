@@ -17,7 +17,14 @@ export mutation start(_: Staff, edit db: State, edit tx: Tx) {
     point_id = tx.new_id()
     db.points.insert(point_id, SavedPoint { point: chapter.point, observer_ids: [tx.user_id] })
     for sighting in chapter.sightings(tx.now) {
-      report = Report { point_id, sighting, note: "", author_id: tx.user_id, received_at: tx.now }
+      report = Report {
+        point_id,
+        sighting,
+        note: "",
+        author_id: tx.user_id,
+        received_at: sighting.seen_at,
+      }
+
       db.reports.insert(tx.new_id(), report)
     }
   }

@@ -32,10 +32,13 @@ view PhoneForm(phone: Phone) {
       toasts.show("Your number has been saved.")
     }
   >
-    <Field label="Phone" type="tel" autocomplete="tel" value={edit @draft}/>
-    <small class="muted">
-      "Only coordinators see this. They may call if your point goes silent."
-    </small>
+    <Field
+      label="Phone"
+      hint="Only coordinators see this. They may call if your point goes silent."
+      type="tel"
+      autocomplete="tel"
+      value={edit @draft}
+    />
     <button class="primary">"Save number"</button>
   </form>
 }

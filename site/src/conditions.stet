@@ -10,7 +10,7 @@ pub view ConditionsTable(now: Overview) {
   live columns = [
     data_table.column("point.name", "Point", sortable: false),
     data_table.column("river", "Ice and water", has_data: false),
-    data_table.column("seen", "Last seen", has_data: false),
+    data_table.column("seen", "Last word", has_data: false),
   ]
   live table = data_table.table(now.points, row => row.id, @columns, is_paged: false)
 
@@ -41,7 +41,7 @@ pub view Readings(condition: Condition) {
 // Ages go by the server's clock, as the twelve hours do.
 pub view LastSeen(condition: Condition, as_of: Moment) {
   match condition {
-    :reporting(sighting) => "{locale.relative_time(sighting.seen_at, as_of)}"
+    :reporting(sighting) => "Seen {locale.relative_time(sighting.seen_at, as_of)}"
     :unknown(some(seen_at)) => <span class="muted">
       "Silent since {alaska_time.text_with_year(seen_at)}"
     </span>

@@ -24,6 +24,9 @@ pub view Layout(children: view()) {
     <main class="flow">
       if @is_practice { <PracticeBanner may_end={@me?.is_coordinator == true}/> }
       children()
+      <footer class="muted fine-print">
+        "These are people's own sightings, and not a forecast. The National Weather Service issues official flood warnings. In an emergency, call 911."
+      </footer>
     </main>
   </div>
   <dialog.ConfirmDialog/>
@@ -48,7 +51,10 @@ view TopBar(me: Profile?) {
       }
     </nav>
     <div class="row">
-      <a href="/account">{me?.name else "Sign in"}</a>
+      match me {
+        some(profile) => <a class="own-name" href="/account">{profile.name}</a>
+        none => <a href="/report">"Sign in"</a>
+      }
     </div>
   </header>
 }
@@ -59,7 +65,12 @@ fn current(section: Str) -> Literal? {
 
 // An input and its label. If what's typed is refused, Stet puts the reason after the label, inside
 // the div.
-pub view Field(label: Str, ...input) {<div><label>{label} <input .../></label></div>}
+pub view Field(label: Str, hint: Str = "", ...input) {
+  <div>
+    <label>{label} <input .../></label>
+    if not hint.is_empty() { <small class="muted">{hint}</small> }
+  </div>
+}
 
 pub view DialogButtons(accept: Str, on.cancel) {
   <footer>

@@ -64,10 +64,13 @@ pub view RiverNameDialog(name: PlaceName, on.close) {
 
 view PointFields(edit point: Draft<Point>) {
   <Field label="Name" value={edit @point.name} required autofocus/>
-  <Field label="River mile" inputmode="decimal" value={edit @point.mile} required/>
-  <small class="muted">
-    "Count downstream, so that the point farthest upriver has the lowest mile."
-  </small>
+  <Field
+    label="River mile"
+    hint="Count downstream, so the lowest mile is farthest upriver."
+    inputmode="decimal"
+    value={edit @point.mile}
+    required
+  />
   <label>
     "Kind"
     <select value={edit @point.kind}>

@@ -63,20 +63,22 @@ view PointButtons(listed: ListedPoint) {
   live decision = calls.deciding_on(listed)
   var is_editing = false
 
-  <button class="ghost icon" aria-label="Edit {@name}" on.click={@is_editing = true}>
-    <Icon name={icons.pencil}/>
-  </button>
-  <button
-    class="ghost icon"
-    aria-label="Remove {@name}"
-    on.click={
-      if await dialog.confirm("Remove {@name}?", accept: "Remove", is_destructive: true) {
-        await Server.points.remove(@decision.seen)
+  <div class="row-buttons">
+    <button class="ghost icon" aria-label="Edit {@name}" on.click={@is_editing = true}>
+      <Icon name={icons.pencil}/>
+    </button>
+    <button
+      class="ghost icon"
+      aria-label="Remove {@name}"
+      on.click={
+        if await dialog.confirm("Remove {@name}?", accept: "Remove", is_destructive: true) {
+          await Server.points.remove(@decision.seen)
+        }
       }
-    }
-  >
-    <Icon name={icons.trash_2}/>
-  </button>
+    >
+      <Icon name={icons.trash_2}/>
+    </button>
+  </div>
   if @is_editing {
     <EditPointDialog listed={listed} on.close={@is_editing = false}/>
   }

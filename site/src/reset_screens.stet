@@ -7,9 +7,9 @@ view ForgotPassword() at "/forgot-password" in Layout {
   var is_sent = false
 
   <title>"Forgot your password?"</title>
-  <h1>"Forgot your password?"</h1>
+  <h1 class="narrow-screen">"Forgot your password?"</h1>
   <form
-    class="card"
+    class="card narrow-screen"
     on.submit={
       @is_sent = false
       await Server.reset.send_link(form)
@@ -32,7 +32,7 @@ view ChoosePassword() at "/reset" in Layout {
   var is_set = false
 
   <title>"Choose a password"</title>
-  <h1>"Choose a password"</h1>
+  <h1 class="narrow-screen">"Choose a password"</h1>
   if @is_set and router.fragment().is_empty() {
     <p role="status">"Your password has been set."</p>
     // Someone else may be signed in on this browser.
@@ -41,7 +41,7 @@ view ChoosePassword() at "/reset" in Layout {
     </button>
   } else {
     <form
-      class="card"
+      class="card narrow-screen"
       on.submit={
         await Server.reset.set_password(router.fragment(), form)
         @is_set = true

@@ -22,22 +22,21 @@ pub view Warnings(now: Overview) {
   }
 }
 
-pub view WarningCard(warning: Warning, points: [PointNow]) {
+view WarningCard(warning: Warning, points: [PointNow]) {
   live upper = points[warning.mark.bracket.upper].point
   live lower = points[warning.mark.bracket.lower].point
+  live length = miles_text(@lower.mile - @upper.mile)
   live is_confirmed = warning.mark.suspicion.unconfirmed_since is none
 
-  <article class="card stack jam-card" class.unconfirmed={not @is_confirmed}>
-    <p class="kind"><Icon name={icons.triangle_alert}/>{mark_label(@is_confirmed)}</p>
-    <hgroup>
+  <div class="card jam-card" class.unconfirmed={not @is_confirmed}>
+    <div>
+      <p class="kind"><Icon name={icons.triangle_alert}/>{mark_label(@is_confirmed)}</p>
       <h2>"Between {@upper.name} and {@lower.name}"</h2>
-      <p>
-        "Mile {miles_text(@upper.mile)} to {miles_text(@lower.mile)}, a {miles_text(@lower.mile - @upper.mile)}-mile stretch"
-      </p>
-    </hgroup>
+      <p>"Mile {miles_text(@upper.mile)} to {miles_text(@lower.mile)} · {@length} mi of river"</p>
+    </div>
     <NearbySettlements warning={warning} points={points}/>
     <p class="reason muted">{reason(warning, points)}</p>
-  </article>
+  </div>
 }
 
 view NearbySettlements(warning: Warning, points: [PointNow]) {
@@ -73,7 +72,7 @@ fn reason(warning: Warning, points: [PointNow]) -> Text {
   stretch = points[warning.mark.bracket.upper..warning.mark.bracket.lower + 1]
   silent = stretch.filter(it => it.condition is :unknown(_)).map(it => it.point.name)
   if silent.is_empty() { return evidence(warning, points) }
-  "{evidence(warning, points)} With no word from {silent.join(" or ")}, the bracket is wider."
+  "{evidence(warning, points)} The bracket takes in {silent.size.with_noun("silent point", "silent points")}: {silent.join(", ")}."
 }
 
 fn evidence(warning: Warning, points: [PointNow]) -> Text {

@@ -13,7 +13,7 @@ test "a point's page has its own reports, and says how near a possible jam is" {
     _ = ann.send(river.report("Tuluksak", :solid, :falling, ago: 1h))
     tab = open_tab("/")
     tab.click(css(".axis a", text: "Kalskag"))
-    expect tab.texts(css(".summary dd")) == ["Moving Rising", "2 hours ago", "Just downstream"]
+    expect tab.texts(css(".summary dd")) == ["Moving Rising", "Seen 2 hours ago", "Just downstream"]
     expect tab.texts(css(".seen")) == ["Feb 28, 2027, 10:00 PM"]
 
     for (name, distance) in [

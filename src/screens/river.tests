@@ -1,7 +1,10 @@
 import test_tabs { css, open_tab }
 import server/scenarios { becomes_true, kill, start, wait }
+import ../account { signed_in }
 import ../helpers { TestRiver }
 import ../main { play }
+import ../overview
+import ../practice
 import ../reports
 
 with scenarios, test_tabs
@@ -29,10 +32,10 @@ test "each point shows its latest sighting, or is unknown after twelve hours" {
     tab = open_tab("/")
     expect tab.is_visible("As of Mar 1, 12:00 AM Alaska time · 3 of 5 points reporting")
     expect tab.texts(css("tr:has(.place)")) == [
-      "Aniak Mile 0 Gone Falling 2 hours ago",
-      "Kalskag Mile 30 Moving Steady 11 hours ago",
+      "Aniak Mile 0 Gone Falling Seen 2 hours ago",
+      "Kalskag Mile 30 Moving Steady Seen 11 hours ago",
       "Bluff Mile 50 · lookout Unknown Silent since Feb 28, 2027, 12:00 PM",
-      "Tuluksak Mile 90 Solid Rising 5 hours ago",
+      "Tuluksak Mile 90 Solid Rising Seen 5 hours ago",
       "Bethel Mile 140 Unknown No reports yet",
     ]
 
@@ -53,5 +56,20 @@ test "a page that has lost touch says so, until it's back" {
     )
     tab.set_network(:ok)
     expect becomes_true(1m, () => tab.count(css("main .alert")) == 0)
+  })
+}
+
+test "every screen fits a phone" {
+  set_time_limit(120s)
+  play(() => {
+    admin = signed_in("admin")
+    admin.send(Server.practice.start())
+    place: Text = "/at/{admin.send(Server.overview.current()).points[5].id}"
+    tab = admin.open_tab("/")
+    tab.resize(360, 740)
+    for address in ["/", "/?days=14", "/report", "/log", "/points", "/people", "/account", place] {
+      tab.visit(address)
+      expect not tab.overflows_horizontally(css("html, .summary dd, .choice"))
+    }
   })
 }

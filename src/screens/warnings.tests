@@ -17,7 +17,7 @@ test "two observers report at once, and a visitor's open page marks the jam betw
     tab = open_tab("/")
     _ = tasks.map_index(turns.size, i => turns[i].0.post_call(turns[i].1))
     expect becomes_true(3s, () => tab.is_visible("Between Bluff and Tuluksak"))
-    expect tab.is_visible("Mile 50 to 90, a 40-mile stretch")
+    expect tab.is_visible("Mile 50 to 90 · 40 mi of river")
     expect tab.texts(css(".jam-card dt, .jam-card .names"))
       == ["Just above", "Kalskag", "Just below", "Tuluksak"]
     expect tab.texts(css(".reason"))
@@ -36,7 +36,7 @@ test "silent points widen a bracket, a report narrows it, and withdrawing that w
     expect tab.texts(css(".jam-card h2")) == ["Between Kalskag and Bethel"]
     expect tab.texts(css(".jam-card dt, .jam-card .names"))
       == ["Just above", "Kalskag", "Inside", "Tuluksak", "Just below", "Bethel"]
-    expect tab.has_text(css(".reason"), "With no word from Bluff or Tuluksak,")
+    expect tab.has_text(css(".reason"), "takes in 2 silent points: Bluff, Tuluksak.")
 
     id = ann.send(river.report("Tuluksak", :solid, :rising))
     expect becomes_true(3s, () => tab.texts(css(".jam-card h2")) == ["Between Tuluksak and Bethel"])
