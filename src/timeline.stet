@@ -28,7 +28,7 @@ pub data Timeline {
 }
 
 export query ending(db: State, now: Now, until: Moment?, days: Days) -> Timeline by anyone {
-  end = min(until else now, now).round_down(1m)
+  end = min(max(until else now, Moment.epoch()), now).round_down(1m)
   start = end - 24h * days
   var histories = List<History>(), lanes = List<Lane>()
   for listed in points.in_order(db) {

@@ -45,25 +45,29 @@ view Paging(shown: Timeline, now: Moment, edit until: Moment?) {
     @until = if next + length / 2 >= now { none } else { next }
   }
 
-  fn go_to(day: time.Date) {
-    @until = if day >= alaska_time.day_of(now) { none } else { alaska_time.end_of(day) }
-  }
-
   <div class="row paging">
     <button class="icon" aria-label="Earlier" on.click={@until = shown.start}>
       <Icon name={icons.chevron_left}/>
     </button>
-    <input
-      type="date"
-      aria-label="Last day shown"
-      value={alaska_time.day_of(shown.end - 1ms)}
-      on.change={go_to(value)}
-    />
+    <DayPicker last_day={alaska_time.day_of(shown.end - 1ms)} on.pick={@until = if value >= alaska_time.day_of(now) { none } else { alaska_time.end_of(value) }}/>
     <button class="icon" aria-label="Later" disabled={shown.is_current} on.click={go_later()}>
       <Icon name={icons.chevron_right}/>
     </button>
     <button disabled={@until is none} on.click={@until = none}>"Now"</button>
   </div>
+}
+
+view DayPicker(last_day: time.Date, on.pick: time.Date) {
+  var typed: time.Date? = last_day
+
+  task follow {
+    restart on last_day
+
+    @typed = last_day
+  }
+
+  // The field changes at each digit of a year, so 2026 begins as the year 2.
+  <input type="date" aria-label="Last day shown" value={edit @typed} on.change={if @typed is some(day) and day.year >= 1000 { on.pick(day) }}/>
 }
 
 view Key() {

@@ -63,3 +63,17 @@ test "looking back moves the diagram, but the warning above it stays in the pres
     expect tab.address() == "/?days=1" and tab.has_text(css(".period"), "to now")
   })
 }
+
+test "a half-typed year leaves the diagram alone, and an absurd address doesn't break it" {
+  play(() => {
+    report_a_breakup()
+    tab = open_tab("/")
+    tab.type("Last day shown", "0002-02-26")
+    tab.press("enter")
+
+    // The month and the day are typed first, and do move it.
+    expect tab.texts(css(".period")) == ["Feb 24, 2027, 12:00 AM to Feb 27, 12:00 AM"]
+    tab.visit("/?until=0000-01-01T00:00:00Z")
+    expect tab.count(css(".axis li")) == 5 and tab.count(css(".spell")) == 0
+  })
+}
