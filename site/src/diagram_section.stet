@@ -49,7 +49,12 @@ view Paging(shown: Timeline, now: Moment, edit until: Moment?) {
     <button class="icon" aria-label="Earlier" on.click={@until = shown.start}>
       <Icon name={icons.chevron_left}/>
     </button>
-    <DayPicker last_day={alaska_time.day_of(shown.end - 1ms)} on.pick={@until = if value >= alaska_time.day_of(now) { none } else { alaska_time.end_of(value) }}/>
+    <DayPicker
+      last_day={alaska_time.day_of(shown.end - 1ms)}
+      on.pick={
+        @until = if value >= alaska_time.day_of(now) { none } else { alaska_time.end_of(value) }
+      }
+    />
     <button class="icon" aria-label="Later" disabled={shown.is_current} on.click={go_later()}>
       <Icon name={icons.chevron_right}/>
     </button>
@@ -67,7 +72,12 @@ view DayPicker(last_day: time.Date, on.pick: time.Date) {
   }
 
   // The field changes at each digit of a year, so 2026 begins as the year 2.
-  <input type="date" aria-label="Last day shown" value={edit @typed} on.change={if @typed is some(day) and day.year >= 1000 { on.pick(day) }}/>
+  <input
+    type="date"
+    aria-label="Last day shown"
+    value={edit @typed}
+    on.change={if @typed is some(day) and day.year >= 1000 { on.pick(day) }}
+  />
 }
 
 view Key() {

@@ -77,3 +77,18 @@ test "a half-typed year leaves the diagram alone, and an absurd address doesn't 
     expect tab.count(css(".axis li")) == 5 and tab.count(css(".spell")) == 0
   })
 }
+
+test "a jam that's not ruled out is drawn as such, even if its reports are off the diagram" {
+  play(() => {
+    river = TestRiver()
+    (ann, _) = river.observer("ann", ["Kalskag", "Tuluksak"])
+    _ = ann.send(river.report("Kalskag", :moving, :rising, ago: 60h))
+    for ago in [60h, 30h, 20h, 10h] {
+      _ = ann.send(river.report("Tuluksak", :solid, :falling, ago))
+    }
+
+    tab = open_tab("/?days=1")
+    expect attributes(tab, ".episode.unconfirmed", ["x", "width", "y", "height"])
+      == "0% 100% 44 244"
+  })
+}
