@@ -3,7 +3,7 @@
 ## Open questions
 1. **What should happen when one end of a bracket goes silent?** Read word for word, the brief's rule drops the mark unless the next point happens to agree. But an observer may be silent because their village is flooding, and the brief also says that silence widens a bracket. So the mark stays, as "not ruled out", and widens to the nearest points that are reporting. It goes when a report contradicts it, or after three days. Is three days right?
 2. **Should rising, steady, falling be marked?** It isn't today, since the brief asks for falling water at the very next point that's reporting. A long pool behind a jam could look like that.
-3. **Should an observer's note be public?** The app never calls a stretch safe, but a note could. Today notes are quoted in the log of reports, and never beside the diagram or a possible jam.
+3. **Should an observer's note be public?** The app never calls a stretch safe, but a note could. Today notes are quoted only in tables of reports, as the observer's words, and never in the diagram or a warning.
 
 ## Rules that must always hold
 Who may see and do what:
@@ -24,10 +24,18 @@ Points and reports:
 What's shown:
 - A point that has been silent for twelve hours is unknown.
 - Wherever water is rising at one point and falling at the next one that's reporting downstream, a possible jam is marked. Unknown points between the two are inside the bracket.
-- A point going silent never clears a mark. It widens the bracket (question 1).
+- A point going silent never clears a mark. It widens the bracket, for up to three days (question 1).
 - Each mark lists the nearest settlement above, the nearest below, and every settlement inside.
 - No stretch is ever labeled safe.
 
 ## Other rules
 - A server watches one river. Its miles count downstream, from anywhere that the coordinator likes.
 - Every time is shown and entered in Alaska time, whatever the device's zone.
+- A point is a settlement or a lookout, and only settlements are named as above, inside or below. A settlement with no observer is still listed as a point, and is always unknown.
+- No two points have the same name. A point keeps its reports if it's renamed or moved.
+- Sightings are timed to the minute, and may be reported up to a week late. Of two for the same point and minute, the one sent later counts.
+- "Just now" goes by the server's clock. If such a report can't be sent, the form keeps the time of that try.
+- Withdrawing a report hides its note, and can't be undone.
+- The diagram's past is drawn from all that's known now, so a late or withdrawn report changes it. The warnings above it are always for the present.
+- The diagram's miles are to scale, except that close points are spread out so that their names can be read. Its front joins the times at which each point's ice was first seen to let go.
+- A page that has had no news of the river for five minutes says so.
