@@ -24,7 +24,7 @@ fieldset[name=code] { display: contents }
 }
 
 .place a { font-weight: 600 }
-.summary { margin-bottom: .5rem }
+.summary { padding-bottom: .5rem }
 .summary dd:first-of-type { font-size: clamp(1.15rem, 4vw, 1.4rem); line-height: 1.3 }
 .two-lines small { display: block }
 

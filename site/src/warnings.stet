@@ -9,7 +9,11 @@ pub fn mark_label(is_confirmed: Bool) -> Text {
 }
 
 pub view Warnings(now: Overview) {
-  if now.warnings.is_empty() {
+  live reporting = now.points.count(row => row.condition is :reporting(_))
+
+  if now.warnings.is_empty() and @reporting < 2 {
+    <p class="alert no-marks">"Too few points are reporting to tell where a jam may be."</p>
+  } else if now.warnings.is_empty() {
     <p class="alert no-marks">
       "The reports don't point to a jam at the moment. One can still form anywhere, at any time."
     </p>

@@ -83,3 +83,11 @@ test "even with the ice gone and the water falling everywhere, nothing is called
     }
   })
 }
+
+test "a river that's hardly watched isn't passed off as a quiet one" {
+  play(() => {
+    river = TestRiver()
+    _ = river.observer("ann", ["Aniak"]).0.send(river.report("Aniak", :moving, :rising))
+    expect open_tab("/").is_visible("Too few points are reporting to tell where a jam may be.")
+  })
+}
