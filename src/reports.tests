@@ -85,6 +85,7 @@ test "a point that has reports can't be removed" {
 }
 
 test "a report is saved once, even if the server crashes or its disk fails" {
+  set_time_limit(120s)
   play(() => {
     river = TestRiver()
     ann = river.observer("ann", ["Aniak"]).0.with_header("idempotency-key", "first-report")

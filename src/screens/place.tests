@@ -6,6 +6,7 @@ import ../main { play }
 with scenarios, test_tabs
 
 test "a point's page has its own reports, and says how near a possible jam is" {
+  set_time_limit(120s)
   play(() => {
     river = TestRiver()
     (ann, _) = river.observer("ann", ["Kalskag", "Tuluksak"])

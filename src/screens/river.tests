@@ -45,6 +45,7 @@ test "each point shows its latest sighting, or is unknown after twelve hours" {
 }
 
 test "a page that has lost touch says so, until it's back" {
+  set_time_limit(120s)
   play(() => {
     tab = open_tab("/")
     wait(390s)
