@@ -6,6 +6,10 @@ import ../../share/sightings { Water }
 // The stretch between two points.
 pub data Bracket { upper: Size, lower: Size } where upper < lower
 
+pub spec fn Bracket.covers(self, other: Bracket) -> Bool {
+  @upper <= other.upper and other.lower <= @lower
+}
+
 pub spec fn is_silent_between(waters: [Water?], upper: Int, lower: Int) -> Bool {
   every i in 0..waters.size {
     if upper < i < lower { waters[i] is none }
@@ -45,10 +49,20 @@ fn next_reporting(waters: [Water?], upper: Size) -> Size? {
   none
 }
 
-// Moves each silent end out to the nearest point that's reporting, or else to the river's end.
+// Each silent end of `narrow` has moved out to the nearest point that's reporting, or else to the
+// river's end.
+pub spec fn widens_to(waters: [Water?], narrow: Bracket, wide: Bracket) -> Bool {
+  wide.covers(narrow)
+    and wide.lower < waters.size
+    and (wide.upper == 0 or waters[wide.upper] is not none)
+    and (wide.lower == waters.size - 1 or waters[wide.lower] is not none)
+    and is_silent_between(waters, wide.upper, narrow.upper + 1)
+    and is_silent_between(waters, narrow.lower - 1, wide.lower)
+}
+
 pub fn Bracket.widened(self, waters: [Water?]) -> Bracket {
   require @lower < waters.size
-  claim result.upper <= @upper and @lower <= result.lower < waters.size
+  claim widens_to(waters, self, result)
 
   var upper = @upper, lower = @lower
   while upper > 0 and waters[upper] is none { upper -= 1 }

@@ -24,6 +24,17 @@ test "nothing else is a possible jam" {
   expect jams_in(each("", "^", "v^", "^-v", "^??", "??v")).is_empty()
 }
 
+test "a silent end moves out to the nearest point that's reporting, or to the river's end" {
+  (picture, upper, lower) = each(
+    ("-??^v??-", 3, 4),
+    ("--??v??-", 1, 4),
+    ("-??^??--", 3, 6),
+    ("--^??v--", 2, 5),
+    ("????????", 0, 7),
+  )
+  expect Bracket { upper: 3, lower: 4 }.widened(river(picture)) == Bracket { upper, lower }
+}
+
 test "the nearest settlements are found past any lookouts" {
   kinds: List<PointKind> = [
     :settlement, :settlement, :lookout, :settlement, :lookout, :lookout, :settlement, :settlement,
