@@ -1,7 +1,7 @@
 // Follows possible jams through time. An observer may go silent because their village is flooding,
 // so a bracket that loses an end stays marked until a report contradicts it.
 import ../../share/sightings { Water }
-import ./brackets { Bracket, is_silent_between, possible_jams, suggests_jam }
+import ./brackets { Bracket, is_silent_between, possible_jams, suggests_jam, widens_to }
 import ./history { History, silence_limit }
 
 // How long a mark outlasts the reports that it came from.
@@ -50,10 +50,35 @@ spec fn is_uncontradicted(waters: [Water?], bracket: Bracket) -> Bool {
     and is_silent_between(waters, bracket.upper, bracket.lower)
 }
 
+// Nothing but a silent end keeps the bracket from suggesting a jam.
+spec fn is_in_doubt(waters: [Water?], bracket: Bracket) -> Bool {
+  is_uncontradicted(waters, bracket)
+    and (waters[bracket.upper] is none or waters[bracket.lower] is none)
+}
+
+// `later` is what's left in doubt of `earlier`. An end only moves in, to a point that's reporting.
+spec fn carries_over(waters: [Water?], earlier: Bracket, later: Bracket) -> Bool {
+  earlier.covers(later)
+    and is_in_doubt(waters, later)
+    and (later.upper == earlier.upper or waters[later.upper] is not none)
+    and (later.lower == earlier.lower or waters[later.lower] is not none)
+}
+
 fn reconsider(earlier: [Suspicion], waters: [Water?], at: Moment) -> List<Suspicion> {
   // The confirmed ones are just those that the brief's rule gives.
   claim every bracket: Bracket {
     result.has(Suspicion { bracket }) == suggests_jam(waters, bracket)
+  }
+
+  // The others are just what's left of earlier ones, until they've been unconfirmed for three days.
+  claim every bracket: Bracket {
+    every since: Moment {
+      result.has(Suspicion { bracket, unconfirmed_since: since })
+        == (at - since < 72h and any previous in earlier {
+          since == (previous.unconfirmed_since else at)
+            and carries_over(waters, previous.bracket, bracket)
+        })
+    }
   }
 
   // For three days, silence alone clears nothing.
@@ -63,6 +88,8 @@ fn reconsider(earlier: [Suspicion], waters: [Water?], at: Moment) -> List<Suspic
       any kept in result { kept.bracket == previous.bracket }
     }
   }
+
+  claim has_confirmed_first(result)
 
   var suspicions = possible_jams(waters).map(bracket => Suspicion { bracket })
   for previous in earlier {
@@ -78,6 +105,7 @@ fn reconsider(earlier: [Suspicion], waters: [Water?], at: Moment) -> List<Suspic
 
 // The further jams that would be marked if the bracket's silent ends still saw what they last saw.
 fn not_ruled_out(bracket: Bracket, waters: [Water?]) -> List<Bracket> {
+  claim every later: Bracket { result.has(later) == carries_over(waters, bracket, later) }
   claim if is_uncontradicted(waters, bracket) {
     suggests_jam(waters, bracket) or result.has(bracket)
   }
@@ -88,15 +116,46 @@ fn not_ruled_out(bracket: Bracket, waters: [Water?]) -> List<Bracket> {
   possible_jams(assumed).filter(jam => waters[jam.upper] is none or waters[jam.lower] is none)
 }
 
+spec fn has_confirmed_first(suspicions: [Suspicion]) -> Bool {
+  every later in 0..suspicions.size {
+    every earlier in 0..later {
+      if suspicions[later].unconfirmed_since is none {
+        suspicions[earlier].unconfirmed_since is none
+      }
+    }
+  }
+}
+
+spec fn has_no_stretch_twice(marks: [Mark]) -> Bool {
+  every later in 0..marks.size {
+    every earlier in 0..later { marks[earlier].bracket != marks[later].bracket }
+  }
+}
+
 // Suspicions that widen to the same stretch share the first one's mark, and confirmed ones are
 // first.
 fn marks_for(suspicions: [Suspicion], waters: [Water?]) -> List<Mark> {
+  proved require has_confirmed_first(suspicions)
+
   claim every suspicion in suspicions {
-    any mark in result {
-      mark.bracket.upper <= suspicion.bracket.upper
-        and suspicion.bracket.lower <= mark.bracket.lower
+    any mark in result { widens_to(waters, suspicion.bracket, mark.bracket) }
+  }
+
+  claim every mark in result {
+    suspicions.has(mark.suspicion) and widens_to(waters, mark.suspicion.bracket, mark.bracket)
+  }
+
+  // A confirmed jam is never shown as only "not ruled out".
+  claim every mark in result {
+    every suspicion in suspicions {
+      if suspicion.unconfirmed_since is none
+          and widens_to(waters, suspicion.bracket, mark.bracket) {
+        mark.suspicion.unconfirmed_since is none
+      }
     }
   }
+
+  claim has_no_stretch_twice(result)
 
   var marks = List<Mark>()
   for suspicion in suspicions {
