@@ -1,5 +1,6 @@
 import ../../share/sightings { Sighting }
 import ./history { hour, seen }
+import ./model { ModelReport }
 
 // Describes the marks at an hour. "1-2" is a possible jam, and "1-2?" is one that isn't ruled out.
 fn marks_at(at_hour: Int, points: [List<Sighting>]) -> Text {
@@ -7,7 +8,7 @@ fn marks_at(at_hour: Int, points: [List<Sighting>]) -> Text {
   frames[0].marks.map(describe).join(" ")
 }
 
-fn describe(mark: Mark) -> Text {
+pub fn describe(mark: Mark) -> Text {
   doubt = if mark.suspicion.unconfirmed_since is none { "" } else { "?" }
   "{mark.bracket.upper}-{mark.bracket.lower}{doubt}"
 }
@@ -43,6 +44,28 @@ test "a report from either end, or from between them, settles it" {
   expect marks_at(each(20, 40), [[rose], [seen(20, :steady)], [fell]]) == ""
 }
 
+test "reports from inside a silent bracket can leave a doubt at each end, but no more time" {
+  points: List<List<Sighting>> = [
+    [seen(0, :rising)],
+    [seen(80, :falling)],
+    [seen(80, :rising)],
+    [seen(0, :falling)],
+  ]
+  expect marks_at(79, points) == "0-3?"
+  expect marks_at(each(80, 83), points) == "0-1? 2-3?"
+  expect marks_at(84, points) == ""
+}
+
+test "a jam that's confirmed again gets three more days" {
+  points: List<List<Sighting>> = [
+    [seen(0, :rising), seen(50, :rising)],
+    [seen(0, :falling), seen(50, :falling)],
+  ]
+  expect marks_at(50, points) == "0-1"
+  expect marks_at(each(84, 133), points) == "0-1?"
+  expect marks_at(134, points) == ""
+}
+
 test "sightings that were never current together mark nothing" {
   expect marks_at(12, [[seen(12, :rising)], [seen(0, :falling)]]) == ""
 }
@@ -53,4 +76,24 @@ test "a replay agrees with asking afresh at any hour" (sent: List<(u8, u8, Water
   histories = points.map(sightings => History(sightings))
   frame = replay(histories, hour(0), hour(255)).last_where(it => it.at <= hour(asked)) else never
   expect frame.marks.map(describe).join(" ") == marks_at(asked, points)
+}
+
+// The hours between one report and the next. Most overlap, and some fall right on a limit.
+const pauses = [0, 0, 1, 1, 5, 7, 11, 12, 13, 40, 72, 84]
+
+test "a replay agrees with the model in every hour" (steps: [(u8, u8, Water); 16], skipped: u8) {
+  var points = List.filled(5, List<Sighting>()), sent = List<ModelReport>(), latest = 0
+  for (point, pause, water) in steps {
+    latest += pauses[pause % pauses.size]
+    points[point % 5].push(seen(latest, water))
+    sent.push(ModelReport { point: point % 5, hour: latest, water })
+  }
+
+  (first, last) = (min(Int(skipped), latest), latest + 90)
+  frames = replay(points.map(sightings => History(sightings)), hour(first), hour(last))
+  expected = model.hourly_marks(sent, points.size, last)
+  for asked in first..=last {
+    frame = frames.last_where(it => it.at <= hour(asked)) else never
+    expect frame.marks.map(describe).sorted() == expected[asked]
+  }
 }

@@ -1,0 +1,66 @@
+// A slow model of the marks, written from NOTES.md. It looks at every stretch in every hour, and
+// shares no code with the app.
+import ../../share/sightings { Water }
+
+pub data ModelReport { point: Int, hour: Int, water: Water }
+
+// Describes the marks in each hour from 0 on, given the reports in the order that they were sent.
+// "1-2" is a possible jam, and "1-2?" is one that isn't ruled out.
+pub fn hourly_marks(sent: [ModelReport], points: Size, last_hour: Int) -> List<List<Text>> {
+  var described = List<List<Text>>(), last_confirmed = Map<(Int, Int), Int>()
+  for hour in 0..=last_hour {
+    waters = List.filled_by(points, point => water_at(sent, point, hour))
+    last_confirmed = an_hour_on(last_confirmed, waters, hour)
+    described.push(shown(last_confirmed, waters, hour))
+  }
+
+  described
+}
+
+pub fn water_at(sent: [ModelReport], point: Int, hour: Int) -> Water? {
+  for age in 0..12 {
+    report = sent.last_where(it => it.point == point and it.hour == hour - age) else continue
+    return report.water
+  }
+
+  none
+}
+
+// Each stretch that's suspected, with the last hour in which reports confirmed it.
+fn an_hour_on(before: Map<(Int, Int), Int>, waters: [Water?], hour: Int) -> Map<(Int, Int), Int> {
+  var after = Map<(Int, Int), Int>()
+  for upper in 0..waters.size {
+    for lower in upper + 1..waters.size {
+      if waters[upper + 1..lower].any(water => water is not none) { continue }
+      ends = (waters[upper], waters[lower])
+      if ends is (some(:rising), some(:falling)) { after[(upper, lower)] = hour }
+      for (old_upper, old_lower), confirmed in before {
+        is_inherited = match ends {
+          (none, none) => (upper, lower) == (old_upper, old_lower)
+          (none, some(:falling)) => upper == old_upper and lower <= old_lower
+          (some(:rising), none) => upper >= old_upper and lower == old_lower
+          else => false
+        }
+
+        if is_inherited and hour - confirmed <= 72 {
+          after[(upper, lower)] = max(confirmed, after.get((upper, lower)) else confirmed)
+        }
+      }
+    }
+  }
+
+  after
+}
+
+fn shown(last_confirmed: Map<(Int, Int), Int>, waters: [Water?], hour: Int) -> List<Text> {
+  var stretches = Set<Text>()
+  for (upper, lower), _ in last_confirmed {
+    top = waters[..upper + 1].find_last_where(water => water is not none) else 0
+    bottom = waters[lower..].find_where(water => water is not none).map(i => lower + i)
+      else waters.size - 1
+    doubt = if last_confirmed.get((top, bottom)) == hour { "" } else { "?" }
+    stretches.add("{top}-{bottom}{doubt}")
+  }
+
+  stretches.map(it => it).sorted()
+}
