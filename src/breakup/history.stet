@@ -22,6 +22,8 @@ pub fn History.latest(self, at: Moment) -> Sighting? {
     if other.seen_at <= at { result is some(found) and other.seen_at <= found.seen_at }
   }
 
+  claim result == @sightings.last_where(sighting => sighting.seen_at <= at)
+
   made = @sightings.partition_point(sighting => sighting.seen_at <= at)
   if made == 0 { none } else { @sightings[made - 1] }
 }

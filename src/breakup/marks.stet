@@ -1,8 +1,14 @@
 // Follows possible jams through time. An observer may go silent because their village is flooding,
 // so a bracket that loses an end stays marked until a report contradicts it.
-import ../../share/sightings { Water }
-import ./brackets { Bracket, is_silent_between, possible_jams, suggests_jam, widens_to }
+import ../../share/sightings { Sighting, Water }
+import ./brackets { Bracket, possible_jams, suggests_jam, widens_to }
 import ./history { History, silence_limit }
+import ./mark_rules {
+  are_marks_at, are_right_at, carries_over, has_no_stretch_twice, is_uncontradicted, stands,
+  waters_at,
+}
+
+part proofs/marks
 
 // How long a mark outlasts the reports that it came from.
 pub const memory = 72h
@@ -19,23 +25,74 @@ pub data Frame { at: Moment, marks: List<Mark> }
 // Gives a frame for `start`, and one for each change up to `end`. There's a history for each point,
 // which has to go back to `memory` before the start.
 pub fn replay(histories: [History], start: Moment, end: Moment) -> List<Frame> {
+  require start <= end
+  claim result.first()?.at == start
+  claim every i in 1..result.size { result[i - 1].at <= result[i].at <= end }
+  claim every at: Moment {
+    if at <= end { are_right_at(histories, result, at) }
+  }
+
   var frames = List<Frame>(), suspicions = List<Suspicion>()
-  for at in turning_points(histories, start, end) {
+  times = turning_points(histories, start, end)
+  for done, at in times {
+    invariant are_suspicions_so_far(histories, start, times, done, suspicions)
+    invariant are_frames_so_far(histories, start, end, times, done, frames)
+
     waters = histories.map(it => it.current(at)?.water)
+    prove waters == waters_at(histories, at)
+    spec earlier = suspicions
     suspicions = reconsider(suspicions, waters, at)
+    proof keeps_up(histories, start, end, times, done, earlier, suspicions)
     if at < start { continue }
     marks = marks_for(suspicions, waters)
+    proof are_those_that_stand(histories, start, at, suspicions, marks)
+    proof last_until_next_time(histories, start, end, times, done, marks)
     if frames.last()?.marks != marks { frames.push(Frame { at, marks }) }
   }
 
   frames
 }
 
+spec fn is_turning_point(histories: [History], at: Moment) -> Bool {
+  any point_history in histories {
+    any sighting in point_history.sightings {
+      at == sighting.seen_at or at == sighting.seen_at + 12h or at == sighting.seen_at + 84h
+    }
+  }
+}
+
+spec fn are_turning_points(
+  histories: [History],
+  start: Moment,
+  end: Moment,
+  times: [Moment],
+) -> Bool {
+  times.has(start - 72h)
+    and times.has(start)
+    and (every at in times { start - 72h <= at <= end })
+    and (every later in 0..times.size {
+      every earlier in 0..later { times[earlier] <= times[later] }
+    })
+    and every at: Moment {
+      if start - 72h <= at <= end and is_turning_point(histories, at) { times.has(at) }
+    }
+}
+
 // The times at which a mark can change, as a sighting is made, gets too old or is forgotten.
 fn turning_points(histories: [History], start: Moment, end: Moment) -> List<Moment> {
+  require start <= end
+  claim are_turning_points(histories, start, end, result)
+
   var times: List<Moment> = [start - memory, start]
-  for point_history in histories {
-    for sighting in point_history.sightings {
+  for done, point_history in histories {
+    invariant times.has(start - memory) and times.has(start)
+    invariant every i in 0..done { has_turns_of(times, histories[i].sightings) }
+
+    spec earlier = times
+    for made, sighting in point_history.sightings {
+      invariant every at in earlier { times.has(at) }
+      invariant has_turns_of(times, point_history.sightings[..made])
+
       for age in [0s, silence_limit, silence_limit + memory] { times.push(sighting.seen_at + age) }
     }
   }
@@ -43,43 +100,27 @@ fn turning_points(histories: [History], start: Moment, end: Moment) -> List<Mome
   times.filter(at => start - memory <= at <= end).sorted()
 }
 
-spec fn is_uncontradicted(waters: [Water?], bracket: Bracket) -> Bool {
-  bracket.lower < waters.size
-    and (waters[bracket.upper] is none or waters[bracket.upper] == :rising)
-    and (waters[bracket.lower] is none or waters[bracket.lower] == :falling)
-    and is_silent_between(waters, bracket.upper, bracket.lower)
-}
-
-// Nothing but a silent end keeps the bracket from suggesting a jam.
-spec fn is_in_doubt(waters: [Water?], bracket: Bracket) -> Bool {
-  is_uncontradicted(waters, bracket)
-    and (waters[bracket.upper] is none or waters[bracket.lower] is none)
-}
-
-// `later` is what's left in doubt of `earlier`. An end only moves in, to a point that's reporting.
-spec fn carries_over(waters: [Water?], earlier: Bracket, later: Bracket) -> Bool {
-  earlier.covers(later)
-    and is_in_doubt(waters, later)
-    and (later.upper == earlier.upper or waters[later.upper] is not none)
-    and (later.lower == earlier.lower or waters[later.lower] is not none)
+spec fn follows_from(
+  earlier: [Suspicion],
+  waters: [Water?],
+  at: Moment,
+  later: [Suspicion],
+) -> Bool {
+  every suspicion: Suspicion {
+    later.has(suspicion) == match suspicion.unconfirmed_since {
+      // The confirmed ones are just those that the brief's rule gives.
+      none => suggests_jam(waters, suspicion.bracket)
+      // The others are just what's left of earlier ones, for three days.
+      some(since) => at - since < 72h and any previous in earlier {
+        since == (previous.unconfirmed_since else at)
+          and carries_over(waters, previous.bracket, suspicion.bracket)
+      }
+    }
+  }
 }
 
 fn reconsider(earlier: [Suspicion], waters: [Water?], at: Moment) -> List<Suspicion> {
-  // The confirmed ones are just those that the brief's rule gives.
-  claim every bracket: Bracket {
-    result.has(Suspicion { bracket }) == suggests_jam(waters, bracket)
-  }
-
-  // The others are just what's left of earlier ones, until they've been unconfirmed for three days.
-  claim every bracket: Bracket {
-    every since: Moment {
-      result.has(Suspicion { bracket, unconfirmed_since: since })
-        == (at - since < 72h and any previous in earlier {
-          since == (previous.unconfirmed_since else at)
-            and carries_over(waters, previous.bracket, bracket)
-        })
-    }
-  }
+  claim follows_from(earlier, waters, at, result)
 
   // For three days, silence alone clears nothing.
   claim every previous in earlier {
@@ -126,27 +167,17 @@ spec fn has_confirmed_first(suspicions: [Suspicion]) -> Bool {
   }
 }
 
-spec fn has_no_stretch_twice(marks: [Mark]) -> Bool {
-  every later in 0..marks.size {
-    every earlier in 0..later { marks[earlier].bracket != marks[later].bracket }
-  }
-}
-
-// Suspicions that widen to the same stretch share the first one's mark, and confirmed ones are
-// first.
-fn marks_for(suspicions: [Suspicion], waters: [Water?]) -> List<Mark> {
-  proved require has_confirmed_first(suspicions)
-
-  claim every suspicion in suspicions {
-    any mark in result { widens_to(waters, suspicion.bracket, mark.bracket) }
-  }
-
-  claim every mark in result {
+spec fn are_marks_for(suspicions: [Suspicion], waters: [Water?], marks: [Mark]) -> Bool {
+  has_no_extra = every mark in marks {
     suspicions.has(mark.suspicion) and widens_to(waters, mark.suspicion.bracket, mark.bracket)
   }
 
+  misses_none = every suspicion in suspicions {
+    any mark in marks { widens_to(waters, suspicion.bracket, mark.bracket) }
+  }
+
   // A confirmed jam is never shown as only "not ruled out".
-  claim every mark in result {
+  understates_none = every mark in marks {
     every suspicion in suspicions {
       if suspicion.unconfirmed_since is none
           and widens_to(waters, suspicion.bracket, mark.bracket) {
@@ -155,7 +186,15 @@ fn marks_for(suspicions: [Suspicion], waters: [Water?]) -> List<Mark> {
     }
   }
 
-  claim has_no_stretch_twice(result)
+  has_no_extra and misses_none and understates_none and has_no_stretch_twice(marks)
+}
+
+// Suspicions that widen to the same stretch share the first one's mark, and confirmed ones are
+// first.
+fn marks_for(suspicions: [Suspicion], waters: [Water?]) -> List<Mark> {
+  proved require has_confirmed_first(suspicions)
+
+  claim are_marks_for(suspicions, waters, result)
 
   var marks = List<Mark>()
   for suspicion in suspicions {
