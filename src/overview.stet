@@ -7,7 +7,7 @@ import ./breakup/brackets { Settlements }
 import ./breakup/history { History }
 import ./breakup/marks { Mark }
 import ./points
-import ./reports
+import ./reported
 import ./state { State }
 
 // An unknown point has no ice or water, so no screen can show an old reading as the present one.
@@ -26,7 +26,7 @@ export query current(db: State, now: Now) -> Overview by anyone {
   // Sightings are timed to the minute, so this loses nothing, and saves sending a page each tick.
   as_of = now.round_down(1m)
   listed = points.in_order(db)
-  histories = listed.map(it => reports.history_of(db, it.id, as_of - marks.memory, as_of))
+  histories = listed.map(it => reported.history_of(db, it.id, as_of - marks.memory, as_of))
   kinds = listed.map(it => it.point.kind)
   frames = marks.replay(histories, as_of, as_of)
   Overview {

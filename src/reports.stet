@@ -6,7 +6,6 @@ import server/backend { Tx, User }
 import ../share/places { ListedPoint }
 import ../share/sightings { Ice, Note, Sighting, Water }
 import ./access
-import ./breakup/history { History }
 import ./points
 import ./state { Report, State }
 
@@ -60,23 +59,6 @@ export mutation withdraw(edit db: State, edit tx: Tx, id: Text) {
   }
 
   db.reports.put(id, Report { ..report, is_withdrawn: true })
-}
-
-// A point's sightings between two times, and the last one before them. None of them is withdrawn.
-pub fn history_of(db: State, point_id: Str, start: Moment, end: Moment) -> History {
-  var latest_first = List<Sighting>()
-  for row in db.reports
-      .all_by(it => it.point_and_seen)
-      .under(point_id)
-      .through((point_id, end))
-      .reversed() {
-    report = row.value()
-    if report.is_withdrawn { continue }
-    latest_first.push(report.sighting)
-    if report.sighting.seen_at < start { break }
-  }
-
-  History(latest_first.reversed())
 }
 
 pub data LogEntry {

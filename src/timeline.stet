@@ -6,7 +6,7 @@ import ./breakup/brackets { Bracket }
 import ./breakup/history { History, silence_limit }
 import ./breakup/marks { Frame }
 import ./points
-import ./reports
+import ./reported
 import ./state { State }
 
 pub type Days = Int where 1 <= it <= 14, "The diagram shows from 1 to 14 days."
@@ -32,7 +32,7 @@ export query ending(db: State, now: Now, until: Moment?, days: Days) -> Timeline
   start = end - 24h * days
   var histories = List<History>(), lanes = List<Lane>()
   for listed in points.in_order(db) {
-    seen = reports.history_of(db, listed.id, start - marks.memory, end)
+    seen = reported.history_of(db, listed.id, start - marks.memory, end)
     spells = spells_in(seen)
     lanes.push(Lane {
       id: listed.id,

@@ -4,13 +4,18 @@ import ../../share/sightings { Sighting }
 pub const silence_limit = 12h
 
 pub type History { pub readonly sightings: List<Sighting> }
-  claim every later in 0..@sightings.size {
-    every earlier in 0..later { @sightings[earlier].seen_at <= @sightings[later].seen_at }
+  claim are_in_order(@sightings)
+
+pub spec fn are_in_order(sightings: [Sighting]) -> Bool {
+  every later in 0..sightings.size {
+    every earlier in 0..later { sightings[earlier].seen_at <= sightings[later].seen_at }
   }
+}
 
 // Of two sightings with the same time, the one that's given last counts as a correction.
 pub fn History.new(sightings: [Sighting]) -> History {
   claim is_permutation(result.sightings, sightings)
+  claim if are_in_order(sightings) { result.sightings == sightings }
 
   History { sightings: sightings.sorted_by(sighting => sighting.seen_at) }
 }
