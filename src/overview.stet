@@ -1,13 +1,14 @@
 // What the river is doing now, which anyone may ask.
 import fields
 import server/backend { Now }
-import ../share/places { Point }
+import ../share/places { ListedPoint, Point }
 import ../share/sightings { Sighting }
 import ./breakup/brackets { Settlements }
 import ./breakup/history { History }
+import ./breakup/mark_rules { are_marks_at, are_right_at }
 import ./breakup/marks { Mark }
 import ./points
-import ./reported
+import ./reported { is_history_of, is_reported }
 import ./state { State }
 
 // An unknown point has no ice or water, so no screen can show an old reading as the present one.
@@ -23,29 +24,70 @@ pub data Warning { mark: Mark, settlements: Settlements }
 pub data Overview { as_of: Moment, points: List<PointNow>, warnings: List<Warning> }
 
 export query current(db: State, now: Now) -> Overview by anyone {
+  claim succeeds and 0s <= now - result.as_of < 1m
+  claim if succeeds { has_each_point_as_reported(db, result) }
+  claim if succeeds {
+    any histories: List<History> { has_warnings_from(db, histories, result) }
+  }
+
+  claim if succeeds { names_the_nearest_settlements(result) }
+
   // Sightings are timed to the minute, so this loses nothing, and saves sending a page each tick.
   as_of = now.round_down(1m)
   listed = points.in_order(db)
   histories = listed.map(it => reported.history_of(db, it.id, as_of - marks.memory, as_of))
   kinds = listed.map(it => it.point.kind)
   frames = marks.replay(histories, as_of, as_of)
-  Overview {
+  present = frames[frames.size - 1]
+  prove are_right_at(histories, frames, as_of) and are_marks_at(histories, as_of, present.marks)
+  shown = Overview {
     as_of,
     points: List.filled_by(listed.size, i => PointNow {
       id: listed[i].id,
       point: listed[i].point,
       condition: condition_at(histories[i], as_of),
     }),
-    warnings: frames[0].marks.map(mark => Warning {
+    warnings: present.marks.map(mark => Warning {
       mark,
       settlements: brackets.settlements_near(mark.bracket, kinds),
     }),
   }
+
+  prove shown.warnings.map(it => it.mark) == present.marks
+  prove has_warnings_from(db, histories, shown)
+  shown
 }
 
 fn condition_at(history: History, at: Moment) -> Condition {
   match history.current(at) {
     some(sighting) => :reporting(sighting)
     none => :unknown(history.latest(at)?.seen_at)
+  }
+}
+
+spec fn Condition.sighting(self) -> Sighting? {
+  if self is :reporting(sighting) { sighting } else { none }
+}
+
+spec fn has_each_point_as_reported(db: State, shown: Overview) -> Bool {
+  points.is_whole_river(db, shown.points.map(it => ListedPoint { id: it.id, point: it.point }))
+    and every it in shown.points { is_reported(db, it.id, shown.as_of, it.condition.sighting()) }
+}
+
+// The histories are what the saved reports say of the last three days, and the warnings are just
+// the marks that the rules give for those.
+spec fn has_warnings_from(db: State, histories: [History], shown: Overview) -> Bool {
+  histories.size == shown.points.size
+    and (every i, it in shown.points {
+      is_history_of(db, it.id, shown.as_of - 72h, shown.as_of, histories[i])
+    })
+    and are_marks_at(histories, shown.as_of, shown.warnings.map(it => it.mark))
+}
+
+spec fn names_the_nearest_settlements(shown: Overview) -> Bool {
+  kinds = shown.points.map(it => it.point.kind)
+  every it in shown.warnings {
+    it.mark.bracket.lower < kinds.size
+      and it.settlements == brackets.settlements_near(it.mark.bracket, kinds)
   }
 }

@@ -6,10 +6,25 @@ import ../share/places { ListedPoint, Point }
 import ./state { SavedPoint, State }
 
 // Every point, from upstream to downstream.
+pub spec fn is_whole_river(db: State, listed: [ListedPoint]) -> Bool {
+  (every it in listed { db.points.row(it.id)?.point == it.point })
+    and (every id: Text {
+      if db.points.row(id) is not none {
+        any it in listed { it.id == id }
+      }
+    })
+    and every lower in 0..listed.size {
+      every upper in 0..lower { listed[upper].point.mile <= listed[lower].point.mile }
+    }
+}
+
 pub fn in_order(db: State) -> List<ListedPoint> {
+  claim is_whole_river(db, result)
+
   db.points
     .all_by(it => it.mile)
-    .map(row => ListedPoint { id: row.key(), point: row.value().point })
+    .to_list()
+    .map(((id, saved)) => ListedPoint { id, point: saved.point })
 }
 
 pub fn find(db: State, id: Str) -> SavedPoint {

@@ -17,7 +17,7 @@ pub fn hourly_marks(sent: [ModelReport], points: Size, last_hour: Int) -> List<L
   described
 }
 
-pub fn water_at(sent: [ModelReport], point: Int, hour: Int) -> Water? {
+fn water_at(sent: [ModelReport], point: Int, hour: Int) -> Water? {
   for age in 0..12 {
     report = sent.last_where(it => it.point == point and it.hour == hour - age) else continue
     return report.water
