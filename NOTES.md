@@ -4,6 +4,7 @@
 1. **What should happen when one end of a bracket goes silent?** Read word for word, the brief's rule drops the mark unless the next point happens to agree. But an observer may be silent because their village is flooding, and the brief also says that silence widens a bracket. So the mark stays, as "not ruled out", and widens to the nearest points that are reporting. It goes when a report contradicts it, or after three days. Is three days right?
 2. **Should rising, steady, falling be marked?** It isn't today, since the brief asks for falling water at the very next point that's reporting. A long pool behind a jam could look like that.
 3. **Should an observer's note be public?** The app never calls a stretch safe, but a note could. Today notes are quoted only in tables of reports, as the observer's words, and never in the diagram or a warning.
+4. **When does a new breakup begin at a point?** The front goes by when the ice was first seen to let go, but a server is used year after year. So ice that lets go again within thirty days, as after a jam, is in the same breakup, and after that it's in a new one. Is thirty days right? Ice that runs at freeze-up can count as a breakup too.
 
 ## Rules that must always hold
 Who may see and do what:
@@ -37,5 +38,6 @@ What's shown:
 - "Just now" goes by the server's clock. If such a report can't be sent, the form keeps the time of that try.
 - Withdrawing a report hides its note, and can't be undone.
 - The diagram's past is drawn from all that's known now, so a late or withdrawn report changes it. The warnings above it are always for the present.
-- The diagram's miles are to scale, except that close points are spread out so that their names can be read. Its front joins the times at which each point's ice was first seen to let go.
+- The diagram's miles are to scale, except that close points are spread out so that their names can be read. Its front joins the times at which each point's ice was first seen to let go (question 4). Those are the same on every diagram, so a point whose ice first let go before the diagram begins is left off the front.
+- Ice lets go when it's seen moving or gone after being solid, or moving with no sighting in the thirty days before.
 - A page that has had no news of the river for five minutes says so.

@@ -1,7 +1,31 @@
 import server/scenarios { anonymous }
+import ../share/places { Mile }
+import ../share/sightings { Ice }
 import ./breakup/history { hour, seen }
 import ./helpers { TestRiver }
 import ./main { play }
+import ./reported { save }
+import ./state { SavedPoint }
+
+// A river with a point for each list of sightings.
+fn river_with(points: [List<Sighting>]) -> State {
+  var db = State {}
+  for i, sightings in points {
+    db.points.insert("{i}", SavedPoint { point: Point { name: "Camp {i}", mile: Mile.units(i) } })
+    for sighting in sightings { save(edit db, "{i}", sighting) }
+  }
+
+  db
+}
+
+// Where the front crosses the first point, on the diagram that ends at this hour.
+fn front(db: State, last_hour: Int, days: Days) -> Moment? {
+  ending(db, hour(last_hour), none, days).lanes[0].broke_at
+}
+
+fn ice_at(changes: [(Int, Ice)]) -> State {
+  river_with([changes.map(((at_hour, ice)) => seen(at_hour, :steady, ice))])
+}
 
 test "a spell lasts until the next sighting, or for twelve hours" {
   sightings = [seen(0, :steady), seen(5, :falling), seen(5, :rising), seen(30, :steady)]
@@ -19,6 +43,40 @@ test "breakup reaches a point when its ice is first seen to let go" {
   expect first_break(spells_in(History([solid, gone])), hour(0)) == hour(9)
   expect first_break(spells_in(History([moving])), hour(0)) == hour(5)
   expect first_break(spells_in(History([each(solid, gone)])), hour(0)) is none
+}
+
+test "ice that moves, holds still and moves again lets go only once, on any diagram" {
+  db = ice_at([(0, :solid), (40, :moving), (60, :solid), (90, each(Ice.moving, Ice.gone))])
+  expect front(db, 100, days: each(3, 7, 14)) == hour(40)
+  expect front(db, 100, days: 1) is none
+  expect front(db, 50, days: 1) == hour(40)
+}
+
+test "it's a new breakup once the ice hasn't let go for thirty days" {
+  (again, expected) = each((200, none), (719, none), (720, some(hour(720))))
+  db = ice_at([(0, :moving), (1, :solid), (2, :solid), (again, :moving)])
+  expect front(db, again, days: 1) == expected
+}
+
+test "last spring's open water doesn't hide this spring's front" {
+  expect front(ice_at([(0, :moving), (9, :gone), (8_760, :moving)]), 8_760, days: 1) == hour(8_760)
+}
+
+test "every diagram has the same front as the whole record" (steps: [(u8, Ice); 12], days: Days) {
+  var changes = List<(Int, Ice)>(), latest = 0
+  for (pause, ice) in steps {
+    latest += [0, 1, 24, 100, 400, 719, 720][pause % 7]
+    changes.push((latest, ice))
+  }
+
+  db = ice_at(changes)
+  all = spells_in(History(db.reports.all().values().map(it => it.sighting)))
+  for (at_hour, _) in changes {
+    for last_hour in [at_hour, at_hour + 24 * days] {
+      so_far = all.filter(it => it.sighting.seen_at <= hour(last_hour))
+      expect front(db, last_hour, days) == first_break(so_far, hour(last_hour - 24 * days))
+    }
+  }
 }
 
 test "an episode goes on unbroken while another begins" {
