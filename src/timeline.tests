@@ -2,6 +2,7 @@ import server/scenarios { anonymous }
 import ../share/places { Mile }
 import ../share/sightings { Ice }
 import ./breakup/history { hour, seen }
+import ./breakup/model { Step }
 import ./helpers { TestRiver }
 import ./main { play }
 import ./reported { save }
@@ -89,6 +90,32 @@ test "an episode goes on unbroken while another begins" {
     Episode { bracket: second, is_confirmed: true, start: hour(4), end: hour(12) },
     Episode { bracket: first, is_confirmed: false, start: hour(12), end: hour(12) },
   ]
+}
+
+test "the diagram's spells and episodes agree with the model in every hour" (
+  steps: [Step; 16],
+  days: Days,
+  shown_until: u8,
+) {
+  sent = model.reports_for(steps)
+  last = Int(shown_until)
+  shown = ending(river_with(model.by_point(sent)), hour(2_000), hour(last), days)
+  expected = model.hourly_marks(sent, shown.lanes.size, last)
+  for asked in max(last - 24 * days, 0)..last {
+    at = hour(asked)
+    expect shown.episodes.filter(it => it.start <= at < it.end).map(describe).sorted()
+      == expected[asked]
+    for point, lane in shown.lanes {
+      spells = lane.spells.filter(it => it.sighting.seen_at <= at < it.until)
+      expect spells.size <= 1
+        and spells.first()?.sighting.water == model.water_at(sent, point, asked)
+    }
+  }
+}
+
+fn describe(episode: Episode) -> Text {
+  doubt = if episode.is_confirmed { "" } else { "?" }
+  "{episode.bracket.upper}-{episode.bracket.lower}{doubt}"
 }
 
 test "the diagram can look back, but never ahead" with scenarios {

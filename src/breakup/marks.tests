@@ -1,6 +1,6 @@
 import ../../share/sightings { Sighting }
 import ./history { hour, seen }
-import ./model { ModelReport }
+import ./model { Step }
 
 // Describes the marks at an hour. "1-2" is a possible jam, and "1-2?" is one that isn't ruled out.
 fn marks_at(at_hour: Int, points: [List<Sighting>]) -> Text {
@@ -78,17 +78,9 @@ test "a replay agrees with asking afresh at any hour" (sent: List<(u8, u8, Water
   expect frame.marks.map(describe).join(" ") == marks_at(asked, points)
 }
 
-// The hours between one report and the next. Most overlap, and some fall right on a limit.
-const pauses = [0, 0, 1, 1, 5, 7, 11, 12, 13, 40, 72, 84]
-
-test "a replay agrees with the model in every hour" (steps: [(u8, u8, Water); 16], skipped: u8) {
-  var points = List.filled(5, List<Sighting>()), sent = List<ModelReport>(), latest = 0
-  for (point, pause, water) in steps {
-    latest += pauses[pause % pauses.size]
-    points[point % 5].push(seen(latest, water))
-    sent.push(ModelReport { point: point % 5, hour: latest, water })
-  }
-
+test "a replay agrees with the model in every hour" (steps: [Step; 16], skipped: u8) {
+  sent = model.reports_for(steps)
+  (points, latest) = (model.by_point(sent), sent[sent.size - 1].hour)
   (first, last) = (min(Int(skipped), latest), latest + 90)
   frames = replay(points.map(sightings => History(sightings)), hour(first), hour(last))
   expected = model.hourly_marks(sent, points.size, last)

@@ -1,8 +1,31 @@
 // A slow model of the marks, written from NOTES.md. It looks at every stretch in every hour, and
 // shares no code with the app.
-import ../../share/sightings { Water }
+import ../../share/sightings { Sighting, Water }
+import ./history { seen }
 
 pub data ModelReport { point: Int, hour: Int, water: Water }
+
+// What a test draws for each report on a river of five points.
+pub data Step { point: u8, pause: u8, water: Water }
+
+// The hours between one report and the next. Most overlap, and some fall right on a limit.
+const pauses = [0, 0, 1, 1, 5, 7, 11, 12, 13, 40, 72, 84]
+
+pub fn reports_for(steps: [Step]) -> List<ModelReport> {
+  var sent = List<ModelReport>(), hour = 0
+  for step in steps {
+    hour += pauses[step.pause % pauses.size]
+    sent.push(ModelReport { point: step.point % 5, hour, water: step.water })
+  }
+
+  sent
+}
+
+pub fn by_point(sent: [ModelReport]) -> List<List<Sighting>> {
+  var points = List.filled(5, List<Sighting>())
+  for report in sent { points[report.point].push(seen(report.hour, report.water)) }
+  points
+}
 
 // Describes the marks in each hour from 0 on, given the reports in the order that they were sent.
 // "1-2" is a possible jam, and "1-2?" is one that isn't ruled out.
@@ -17,7 +40,7 @@ pub fn hourly_marks(sent: [ModelReport], points: Size, last_hour: Int) -> List<L
   described
 }
 
-fn water_at(sent: [ModelReport], point: Int, hour: Int) -> Water? {
+pub fn water_at(sent: [ModelReport], point: Int, hour: Int) -> Water? {
   for age in 0..12 {
     report = sent.last_where(it => it.point == point and it.hour == hour - age) else continue
     return report.water
