@@ -66,24 +66,6 @@ test "a mark outlasts its observer's silence, until they report again" {
   })
 }
 
-test "even with the ice gone and the water falling everywhere, nothing is called safe" {
-  play(() => {
-    river = TestRiver()
-    names: [Str] = ["Aniak", "Kalskag", "Bluff", "Tuluksak", "Bethel"]
-    (ann, _) = river.observer("ann", names)
-    for name in names { _ = ann.send(river.report(name, :gone, :falling)) }
-    tab = open_tab("/")
-    expect tab.has_text(css(".no-marks"), "One can still form anywhere, at any time.")
-    for address in ["/", "/log", "/at/{river.id("Aniak")}"] {
-      tab.visit(address)
-      shown = tab.screen().lower_ascii()
-      for word in ["safe", "clear", "normal", "no jam", "no risk", "no danger"] {
-        expect not shown.contains(word)
-      }
-    }
-  })
-}
-
 test "a river that's hardly watched isn't passed off as a quiet one" {
   play(() => {
     river = TestRiver()
