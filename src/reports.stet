@@ -27,6 +27,19 @@ pub data NewReport {
 }
 
 export mutation send(edit db: State, edit tx: Tx, report: NewReport) -> Text {
+  // The rules would all hold if a good report were refused, or saved as something else.
+  spec when = report.seen_at else old tx.now
+  claim succeeds
+    == ((old db).is_assigned(old tx.user_id, report.point_id)
+      and 0s <= old tx.now - when <= 24h * 7)
+  claim if succeeds {
+    db.reports.row(result) is some(saved)
+      and saved.point_id == report.point_id
+      and (saved.sighting.ice, saved.sighting.water) == (report.ice, report.water)
+      and 0s <= when - saved.sighting.seen_at < 1m
+      and not saved.is_withdrawn
+  }
+
   NewReport { point_id, ice, water, note, .. } = report
   access.check_may_report(db, tx.user_id, point_id)
   seen_at = report.seen_at else tx.now
@@ -53,6 +66,8 @@ export mutation send(edit db: State, edit tx: Tx, report: NewReport) -> Text {
 
 // A report never changes, so its id says all that the person saw.
 export mutation withdraw(edit db: State, edit tx: Tx, id: Text) {
+  claim if succeeds { db.reports.row(id)?.is_withdrawn == true }
+
   report = db.reports.get(id) else fail calls.not_found("There's no such report.")
   if access.withdrawal_refusal(db, tx.user_id, tx.role, report) is some(reason) {
     fail calls.forbidden(reason)
