@@ -27,6 +27,10 @@ pub fn withdrawal_refusal(db: State, user_id: Str, rank: Int, report: Report) ->
 
 // Who made a report, or none if this user may not know.
 pub fn author_name(db: State, user: User?, report: Report) -> Text? {
+  claim if result is not none {
+    user is some(asker) and (asker.id == report.author_id or asker.role >= Role.coordinator.rank())
+  }
+
   known = try user
   if known.id != report.author_id and not is_coordinator(known.role) { return none }
   db.names.get(report.author_id)

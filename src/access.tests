@@ -13,6 +13,7 @@ import ./phones
 import ./points
 import ./practice
 import ./reports { NewReport }
+import ./river
 
 // This fails if a user can see or change what's another's, or use what's only for coordinators. It
 // finds each export by itself, so only what's meant for everyone is listed.
@@ -41,6 +42,22 @@ test "only coordinators can tell what an observer's email address is" with scena
       () => admin.post_call(Server.people.invite("Ann", "ann@example.com", :observer)),
       () => admin.post_call(Server.people.invite("Ann", "amy@example.com", :observer)),
     )
+  })
+}
+
+test "only coordinators can tell what an observer's name is" with scenarios {
+  set_time_limit(5m)
+  two_worlds.run(play, worlds => {
+    (river, bo) = (TestRiver(), outsider())
+    _ = worlds.secretly_either(
+      owner: river.cora,
+      outsiders: [bo, anonymous()],
+      () => river.cora.post_call(Server.people.invite("Ann", "ann@example.com", :observer)),
+      () => river.cora.post_call(Server.people.invite("Amy", "ann@example.com", :observer)),
+    )
+    everyone = river.cora.send(Server.people.list())
+    ann = everyone.first_where(it => it.email == "ann@example.com") else never
+    river.cora.send(Server.assignments.add(river.id("Aniak"), ann.id))
   })
 }
 
@@ -79,6 +96,7 @@ fn outsider() -> TestClient {
   _ = bo.post_call(Server.practice.start())
   _ = bo.post_call(Server.practice.end())
   _ = bo.post_call(Server.phones.set_mine(Edit.of("", "555-0101")))
+  _ = bo.post_call(Server.river.rename(Edit.of("The river", "Yukon")))
   bo
 }
 
