@@ -26,6 +26,7 @@ What's shown:
 - A point that has been silent for twelve hours is unknown.
 - Wherever water is rising at one point and falling at the next one that's reporting downstream, a possible jam is marked. Unknown points between the two are inside the bracket.
 - A point going silent never clears a mark. It widens the bracket, for up to three days (question 1).
+- A mark is "not ruled out" only where reports pointed to a jam within three days, and none has contradicted it since. A jam that the reports confirm is never shown that way.
 - Each mark lists the nearest settlement above, the nearest below, and every settlement inside.
 - No stretch is ever labeled safe.
 
@@ -36,6 +37,7 @@ What's shown:
 - No two points have the same name. A point keeps its reports if it's renamed or moved.
 - Sightings are timed to the minute, and may be reported up to a week late. Of two for the same point and minute, the one sent later counts.
 - "Just now" goes by the server's clock. If such a report can't be sent, the form keeps the time of that try.
+- A report contradicts a mark if it's from between the two points that suggested it, or if one of those no longer sees the water rising or falling. A shorter stretch stays marked if that report and a silent end's last one would make a possible jam. It gets no more time.
 - Withdrawing a report hides its note, and can't be undone.
 - The diagram's past is drawn from all that's known now, so a late or withdrawn report changes it. The warnings above it are always for the present.
 - The diagram's miles are to scale, except that close points are spread out so that their names can be read. Its front joins the times at which each point's ice was first seen to let go (question 4). Those are the same on every diagram, so a point whose ice first let go before the diagram begins is left off the front.
