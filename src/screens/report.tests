@@ -85,3 +85,17 @@ test "an observer who is taken off a point while their report is on its way is t
     expect logged().is_empty()
   })
 }
+
+test "a report begun for Bethel isn't filed at Aniak when its observer is taken off Bethel" {
+  play(() => {
+    river = TestRiver()
+    (ann, ann_id) = river.observer("ann", ["Aniak", "Bethel"])
+    tab = ann.open_tab("/report")
+    tab.click("Bethel")
+    fill_in(tab)
+    river.cora.send(Server.assignments.remove(river.id("Bethel"), ann_id))
+    wait(5s)
+    tab.click("Send report")
+    expect logged() == []
+  })
+}
