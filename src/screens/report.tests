@@ -99,3 +99,28 @@ test "a report begun for Bethel isn't filed at Aniak when its observer is taken 
     expect logged() == []
   })
 }
+
+test "however an observer's points change, a report is saved where it was begun, or not at all" {
+  set_time_limit(120s)
+  before = each<List<Text>>(["Kalskag"], ["Aniak", "Kalskag"], ["Kalskag", "Bethel"])
+  after = each<List<Text>>(["Kalskag"], ["Aniak"], ["Aniak", "Kalskag"], ["Aniak", "Bethel"])
+  play(() => {
+    river = TestRiver()
+    (ann, ann_id) = river.observer("ann", before.map(name => name[..]))
+    tab = ann.open_tab("/report")
+    if before.size > 1 { tab.click("Kalskag") }
+    fill_in(tab)
+    for name in after {
+      river.cora.send(Server.assignments.add(river.id(name), ann_id))
+    }
+
+    for name in before.filter(name => not after.has(name)) {
+      river.cora.send(Server.assignments.remove(river.id(name), ann_id))
+    }
+
+    wait(5s)
+    tab.click("Send report")
+    saved: List<Text> = ["Mar 1, 2027, 12:00 AM Kalskag Mile 30 Moving Rising"]
+    expect logged() == if after.has("Kalskag") { saved } else { [] }
+  })
+}
