@@ -1,5 +1,5 @@
 // The observer's form, which is made for a phone on a riverbank.
-import calls
+import editing { Draft }
 import time
 import widgets/toasts
 import ../../share/places { ListedPoint }
@@ -9,28 +9,31 @@ import ./alaska_time
 import ./layout { Field }
 import ./readings { IceReading, WaterReading }
 
+// `earlier` is none for a sighting that was made just now.
+data Entry { point_id: Text, ice: Ice, water: Water, earlier: AlaskaTime?, note: Note = "" }
+
+data AlaskaTime { day: time.Date, clock: time.TimeOfDay }
+
+fn AlaskaTime.new(at: Moment) -> AlaskaTime {
+  AlaskaTime { day: alaska_time.day_of(at), clock: alaska_time.clock_at(at) }
+}
+
 pub view ReportForm(points: [ListedPoint]) {
-  // What the fields for an earlier sighting start with. They're hidden while this is none.
-  var suggested_time: Moment? = none
+  // A preset is ignored once they've begun, so a change of assignment can't move their report.
+  var draft = Draft<Entry>.blank().preset((edit entry) => {
+    if points is [only] { entry.point_id.set(only.id) }
+  })
 
-  fn send(
-    point_id: Text,
-    ice: Ice,
-    water: Water,
-    day: time.Date?,
-    clock: time.TimeOfDay?,
-    note: Note,
-  ) {
+  fn send(entry: Entry) {
+    Entry { point_id, ice, water, earlier, note } = entry
+    seen_at = earlier.map(it => alaska_time.moment_at(it.day, it.clock))
     pressed_at = Clock.now()
-    seen_at = if day is some(date) and clock is some(of_day) {
-      some(alaska_time.moment_at(date, of_day))
-    } else {
-      none
-    }
-
     _ = await Server.reports.send(NewReport { point_id, ice, water, seen_at, note }) catch error {
       // The signal may not be back for hours, and by then "just now" would be wrong.
-      if error.kind is :unreachable and seen_at is none { @suggested_time = pressed_at }
+      if error.kind is :unreachable and seen_at is none {
+        @draft.earlier.set(AlaskaTime(pressed_at))
+      }
+
       fail error
     }
 
@@ -38,47 +41,51 @@ pub view ReportForm(points: [ListedPoint]) {
   }
 
   <form
+    edits={edit @draft}
     key={1}
     on.submit={
-      // allow(unchecked-edit): This only adds a report, and its fields only suggest a time.
       await send(form)
       form.reset()
-      @suggested_time = none
     }
   >
-    <Question name="point_id" label="Where">
+    <Question label="Where" form-part={edit @draft.point_id}>
       for listed in points {
-        <Choice name="point_id" value={listed.id} checked={points.size == 1}>
+        <Choice name="point_id" value={listed.id} checked={edit @draft.point_id}>
           {listed.point.name}
         </Choice>
       }
     </Question>
-    <Question name="ice" label="The ice is">
+    <Question label="The ice is" form-part={edit @draft.ice}>
       for ice in Ice.all {
-        <Choice name="ice" value={ice.name} aria-label={ice.label}>
+        <Choice name="ice" value={ice.name} checked={edit @draft.ice} aria-label={ice.label}>
           <IceReading ice={ice}/><small>{ice.hint}</small>
         </Choice>
       }
     </Question>
-    <Question name="water" label="The water is">
+    <Question label="The water is" form-part={edit @draft.water}>
       for water in Water.all {
-        <Choice name="water" value={water.name} aria-label={water.label}>
+        <Choice
+          name="water"
+          value={water.name}
+          checked={edit @draft.water}
+          aria-label={water.label}
+        >
           <WaterReading water={water}/><small>{water.hint}</small>
         </Choice>
       }
     </Question>
-    <WhenSeen suggested_time={edit @suggested_time}/>
+    <WhenSeen earlier={edit @draft.earlier}/>
     <label>
       "Note"
-      <textarea name="note" rows="2" aria-label="Note"></textarea>
+      <textarea value={edit @draft.note} rows="2" aria-label="Note"></textarea>
       <small>"Optional. Anyone can read it."</small>
     </label>
     <button class="primary send">"Send report"</button>
   </form>
 }
 
-view Question(name: HtmlName, label: Str, children: view()) {
-  <fieldset name={name} class="question">
+view Question(label: Str, children: view(), ...fieldset) {
+  <fieldset class="question" ...>
     <legend>{label}</legend>
     <div class="choices">children()</div>
   </fieldset>
@@ -88,27 +95,19 @@ view Choice(children: view(), ...input) {
   <label class="choice"><input type="radio" required .../>children()</label>
 }
 
-view WhenSeen(edit suggested_time: Moment?) {
-  if @suggested_time is some(at) {
+view WhenSeen(edit earlier: Draft<AlaskaTime?>) {
+  if @earlier.is_on() {
     <div class="choices">
-      <Field label="Day seen" name="day" type="date" value={alaska_time.day_of(at)} required/>
-      <Field
-        label="Alaska time"
-        name="clock"
-        type="time"
-        value={alaska_time.clock_at(at)}
-        required
-      />
+      <Field label="Day seen" type="date" value={edit @earlier.day} required/>
+      <Field label="Alaska time" type="time" value={edit @earlier.clock} required/>
     </div>
     <p>
-      <button type="button" class="link" on.click={@suggested_time = none}>
-        "I saw it just now"
-      </button>
+      <button type="button" class="link" on.click={@earlier.set(none)}>"I saw it just now"</button>
     </p>
   } else {
     <p>
       <strong>"Seen just now. "</strong>
-      <button type="button" class="link" on.click={@suggested_time = Clock.now()}>
+      <button type="button" class="link" on.click={@earlier.set(AlaskaTime(Clock.now()))}>
         "I saw it earlier"
       </button>
     </p>

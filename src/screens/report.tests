@@ -29,7 +29,7 @@ test "an observer with one point reports in three taps" {
 test "an observer picks among their own points, and gives an earlier time in Alaska time" {
   play(() => {
     tab = TestRiver().observer("ann", ["Bethel", "Aniak"]).0.open_tab("/report")
-    expect tab.texts(css("[name=point_id] label")) == ["Aniak", "Bethel"]
+    expect tab.texts(css("label:has([name=point_id])")) == ["Aniak", "Bethel"]
     fill_in(tab)
     tab.click("Send report")
     expect logged().is_empty()
@@ -97,6 +97,7 @@ test "a report begun for Bethel isn't filed at Aniak when its observer is taken 
     wait(5s)
     tab.click("Send report")
     expect logged() == []
+    expect tab.is_visible("This is required.") and tab.is_focused("Aniak")
   })
 }
 
