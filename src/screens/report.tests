@@ -1,5 +1,6 @@
+import test_server
 import test_tabs { BrowserTab, css, open_tab }
-import server/scenarios { becomes_true, wait }
+import server/scenarios { becomes_true, move_clock, wait }
 import ../assignments
 import ../helpers { TestRiver }
 import ../main { play }
@@ -123,5 +124,21 @@ test "however an observer's points change, a report is saved where it was begun,
     tab.click("Send report")
     saved: List<Text> = ["Mar 1, 2027, 12:00 AM Kalskag Mile 30 Moving Rising"]
     expect logged() == if after.has("Kalskag") { saved } else { [] }
+  })
+}
+
+test "a report that's lost on a weak signal keeps the time that it was seen" {
+  set_time_limit(120s)
+  play(() => {
+    tab = TestRiver().observer("ann", ["Aniak"]).0.open_tab("/report")
+    fill_in(tab)
+    tab.set_network(:lost_request(test_server.every_time))
+    tab.click("Send report")
+    wait(2m)
+    expect tab.is_visible("This may or may not have been saved. Please check.")
+    tab.set_network(:ok)
+    move_clock(3h)
+    tab.click("Send report")
+    expect logged() == ["Mar 1, 2027, 12:00 AM Sent Mar 1, 3:02 AM Aniak Mile 0 Moving Rising"]
   })
 }
