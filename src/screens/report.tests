@@ -1,6 +1,7 @@
 import test_server
 import test_tabs { BrowserTab, css, open_tab }
-import server/scenarios { becomes_true, move_clock, wait }
+import server/scenarios { becomes_true, kill, move_clock, set_disk_fault, start, wait }
+import ../account { sign_in_by_form }
 import ../assignments
 import ../helpers { TestRiver }
 import ../main { play }
@@ -10,6 +11,8 @@ with scenarios, test_tabs
 fn logged() -> List<Text> {
   open_tab("/log", browser: "visitor").texts(css("tbody tr:has(.seen)"))
 }
+
+fn times_logged() -> List<Text> { open_tab("/log", browser: "visitor").texts(css(".seen")) }
 
 fn fill_in(tab: BrowserTab) {
   tab.click("Moving")
@@ -140,5 +143,55 @@ test "a report that's lost on a weak signal keeps the time that it was seen" {
     move_clock(3h)
     tab.click("Send report")
     expect logged() == ["Mar 1, 2027, 12:00 AM Sent Mar 1, 3:02 AM Aniak Mile 0 Moving Rising"]
+  })
+}
+
+type Trouble =
+  | no_signal
+  | lost_requests
+  | lost_replies
+  | server_down
+  | disk_full
+  | unassigned
+  | signed_out
+
+test "whatever stops a report, it's saved once, with the time of the first try" {
+  set_time_limit(120s)
+  trouble = each(Trouble.all)
+  play(() => {
+    river = TestRiver()
+    (ann, ann_id) = river.observer("ann", ["Aniak", "Bethel"])
+    tab = ann.open_tab("/report")
+    tab.click("Aniak")
+    fill_in(tab)
+    match trouble {
+      :no_signal => tab.set_network(:offline)
+      :lost_requests => tab.set_network(:lost_request(test_server.every_time))
+      :lost_replies => tab.set_network(:lost_reply(test_server.every_time))
+      :server_down => kill()
+      :disk_full => set_disk_fault(:full)
+      :unassigned | :signed_out => tab.set_network(:late_request(1s))
+    }
+
+    tab.click("Send report")
+    if trouble is :unassigned {
+      river.cora.send(Server.assignments.remove(river.id("Aniak"), ann_id))
+    }
+
+    if trouble is :signed_out { _ = ann.post("/_calls/sign_out", "") }
+    wait(2m)
+    match trouble {
+      :no_signal | :lost_requests | :lost_replies => tab.set_network(:ok)
+      :server_down => start([])
+      :disk_full => set_disk_fault(:ok)
+      :unassigned => river.cora.send(Server.assignments.add(river.id("Aniak"), ann_id))
+      :signed_out => sign_in_by_form(tab, "ann", "a-password")
+    }
+
+    move_clock(3h)
+    wait(1m)
+    if trouble is :unassigned { tab.click("Aniak") }  // The form asks again, as that choice went.
+    tab.click("Send report")
+    expect times_logged() == ["Mar 1, 2027, 12:00 AM"]
   })
 }
