@@ -36,7 +36,8 @@ What's shown:
 - A point is a settlement or a lookout, and only settlements are named as above, inside or below. A settlement with no observer is still listed as a point, and is always unknown.
 - No two points have the same name. A point keeps its reports if it's renamed or moved.
 - Sightings are timed to the minute, and may be reported up to a week late. Of two for the same point and minute, the one sent later counts.
-- "Just now" goes by the server's clock. If such a report can't be sent, the form keeps the time of that try.
+- "Just now" goes by the server's clock. If such a report isn't known to be saved, for any reason, the form keeps the time of that try. That time is by the device's clock, so the form shows it, and the observer can change it.
+- A report stays with the point that it was begun for. If its observer is taken off that point, the form asks where it's for.
 - A report contradicts a mark if it's from between the two points that suggested it, or if one of those no longer sees the water rising or falling. A shorter stretch stays marked if that report and a silent end's last one would make a possible jam. It gets no more time.
 - Withdrawing a report hides its note, and can't be undone.
 - The diagram's past is drawn from all that's known now, so a late or withdrawn report changes it. The warnings above it are always for the present.

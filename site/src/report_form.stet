@@ -27,16 +27,10 @@ pub view ReportForm(points: [ListedPoint]) {
   fn send(entry: Entry) {
     Entry { point_id, ice, water, earlier, note } = entry
     seen_at = earlier.map(it => alaska_time.moment_at(it.day, it.clock))
-    pressed_at = Clock.now()
-    _ = await Server.reports.send(NewReport { point_id, ice, water, seen_at, note }) catch error {
-      // The signal may not be back for hours, and by then "just now" would be wrong.
-      if error.kind is :unreachable and seen_at is none {
-        @draft.earlier.set(AlaskaTime(pressed_at))
-      }
 
-      fail error
-    }
-
+    // If this try fails, the next may be hours away, and by then "just now" would be wrong.
+    if earlier is none { @draft.earlier.set(AlaskaTime(Clock.now())) }
+    _ = await Server.reports.send(NewReport { point_id, ice, water, seen_at, note })
     toasts.show("Sent: ice {ice.name}, water {water.name}.")
   }
 
@@ -96,7 +90,9 @@ view Choice(children: view(), ...input) {
 }
 
 view WhenSeen(edit earlier: Draft<AlaskaTime?>) {
-  if @earlier.is_on() {
+  live is_sending_just_now = Server.reports.send.pending.any(it => it.args.report.seen_at is none)
+
+  if @earlier.is_on() and not @is_sending_just_now {
     <div class="choices">
       <Field label="Day seen" type="date" value={edit @earlier.day} required/>
       <Field label="Alaska time" type="time" value={edit @earlier.clock} required/>

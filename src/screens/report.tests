@@ -195,3 +195,16 @@ test "whatever stops a report, it's saved once, with the time of the first try" 
     expect times_logged() == ["Mar 1, 2027, 12:00 AM"]
   })
 }
+
+test "the form doesn't show the phone's own time while a report is on its way" {
+  play(() => {
+    tab = TestRiver().observer("ann", ["Aniak"]).0.open_tab("/report")
+    fill_in(tab)
+    tab.set_network(:late_reply(1s))
+    tab.click("Send report")
+    expect tab.is_visible("Seen just now.")
+      and not tab.is_visible("Sent: ice moving, water rising.")
+    wait(2s)
+    expect tab.is_visible("Seen just now.") and tab.is_visible("Sent: ice moving, water rising.")
+  })
+}
