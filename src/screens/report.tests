@@ -208,3 +208,19 @@ test "the form doesn't show the phone's own time while a report is on its way" {
     expect tab.is_visible("Seen just now.") and tab.is_visible("Sent: ice moving, water rising.")
   })
 }
+
+test "a report that couldn't be sent is still there after the phone reloads the page" {
+  set_time_limit(120s)
+  play(() => {
+    tab = TestRiver().observer("ann", ["Aniak"]).0.open_tab("/report")
+    fill_in(tab)
+    tab.set_network(:offline)
+    tab.click("Send report")
+    wait(1m)
+    move_clock(3h)
+    tab.set_network(:ok)
+    tab.reload()
+    tab.click("Send report")
+    expect logged() == ["Mar 1, 2027, 12:00 AM Sent Mar 1, 3:01 AM Aniak Mile 0 Moving Rising"]
+  })
+}
