@@ -37,6 +37,7 @@ What's shown:
 - No two points have the same name. A point keeps its reports if it's renamed or moved.
 - Sightings are timed to the minute, and may be reported up to a week late. Of two for the same point and minute, the one sent later counts.
 - "Just now" goes by the server's clock. If such a report isn't known to be saved, for any reason, the form keeps the time of that try. That time is by the device's clock, so the form shows it, and the observer can change it.
+- A report that hasn't been sent stays on the observer's device, with its time, until they send it or discard it. It's never sent without them.
 - A report stays with the point that it was begun for. If its observer is taken off that point, the form asks where it's for.
 - A report contradicts a mark if it's from between the two points that suggested it, or if one of those no longer sees the water rising or falling. A shorter stretch stays marked if that report and a silent end's last one would make a possible jam. It gets no more time.
 - Withdrawing a report hides its note, and can't be undone.

@@ -1,4 +1,5 @@
 // What the screens share.
+import drafts
 import icons { Icon }
 import router
 import widgets/dialog
@@ -23,6 +24,7 @@ pub view Layout(children: view()) {
     <TopBar me={@me}/>
     <main class="flow">
       if @is_practice { <PracticeBanner may_end={@me?.is_coordinator == true}/> }
+      <drafts.UnsavedDrafts/>
       children()
       <footer class="muted fine-print">
         "These are people's own sightings, and not a forecast. The National Weather Service issues official flood warnings. In an emergency, call 911."

@@ -1,5 +1,6 @@
 .question { display: grid; min-width: 0; margin: 0; padding: 0; border: 0 }
 .choices { display: grid; grid-template-columns: repeat(auto-fit, minmax(6rem, 1fr)); gap: .5rem }
+.question .field-error { order: 1; grid-column: 1 / -1 }
 
 /* The whole tile is the radio button, so that it can be hit with a glove on. */
 .choice {

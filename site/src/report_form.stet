@@ -1,4 +1,5 @@
 // The observer's form, which is made for a phone on a riverbank.
+import drafts
 import editing { Draft }
 import time
 import widgets/toasts
@@ -42,21 +43,22 @@ pub view ReportForm(points: [ListedPoint]) {
       form.reset()
     }
   >
-    <Question label="Where" form-part={edit @draft.point_id}>
+    <drafts.Autosave name="report"/>
+    <Question label="Where">
       for listed in points {
         <Choice name="point_id" value={listed.id} checked={edit @draft.point_id}>
           {listed.point.name}
         </Choice>
       }
     </Question>
-    <Question label="The ice is" form-part={edit @draft.ice}>
+    <Question label="The ice is">
       for ice in Ice.all {
         <Choice name="ice" value={ice.name} checked={edit @draft.ice} aria-label={ice.label}>
           <IceReading ice={ice}/><small>{ice.hint}</small>
         </Choice>
       }
     </Question>
-    <Question label="The water is" form-part={edit @draft.water}>
+    <Question label="The water is">
       for water in Water.all {
         <Choice
           name="water"
@@ -78,8 +80,8 @@ pub view ReportForm(points: [ListedPoint]) {
   </form>
 }
 
-view Question(label: Str, children: view(), ...fieldset) {
-  <fieldset class="question" ...>
+view Question(label: Str, children: view()) {
+  <fieldset class="question">
     <legend>{label}</legend>
     <div class="choices">children()</div>
   </fieldset>

@@ -87,6 +87,9 @@ test "an observer who is taken off a point while their report is on its way is t
     river.cora.send(Server.assignments.remove(river.id("Aniak"), ann_id))
     expect becomes_true(5s, () => tab.has_text(css("body"), "You aren't assigned to that point."))
     expect logged().is_empty()
+
+    // The form has gone, but they can still read what they had entered.
+    expect tab.count(css("form")) == 0 and tab.has_text(css("main"), "Rising")
   })
 }
 
