@@ -1,6 +1,6 @@
 // A page that has had no news of the river for five minutes says so.
-import test_tabs { BrowserTab, css, open_tab }
-import server/scenarios { move_clock, wait }
+import test_tabs { css, open_tab, role }
+import server/scenarios { becomes_true, move_clock, wait }
 import ../helpers { TestRiver }
 import ../main { play }
 
@@ -18,4 +18,31 @@ test "a phone that wakes with no signal doesn't pass off last night's river as t
     wait(10s)
     expect tab.is_visible("Seen 1 hour ago") and tab.is_visible(alert)
   })
+}
+
+type Meanwhile = watching | sleeping | going_back
+
+test "every screen says when it has had no news for five minutes, however those pass" {
+  set_time_limit(120s)
+  (screen, meanwhile) = (each("Log", "People", "Points", "Report", "River"), each(Meanwhile.all))
+  play(() => {
+    river = TestRiver()
+    tab = river.cora.open_tab("/at/{river.id("Aniak")}")
+    tab.click(role(:link, screen))
+    tab.set_network(:offline)
+    let_pass(4m, meanwhile)
+    if meanwhile is :going_back { tab.back() }
+    wait(10s)
+    expect not tab.is_visible(alert)
+
+    let_pass(1m, meanwhile)
+    wait(10s)
+    expect tab.is_visible(alert)
+    tab.set_network(:ok)
+    expect becomes_true(1m, () => tab.count(css("main .alert.warning")) == 0)
+  })
+}
+
+fn let_pass(time: Duration, meanwhile: Meanwhile) {
+  if meanwhile is :sleeping { move_clock(time) } else { wait(time) }
 }
