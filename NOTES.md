@@ -44,4 +44,4 @@ What's shown:
 - The diagram's past is drawn from all that's known now, so a late or withdrawn report changes it. The warnings above it are always for the present.
 - The diagram's miles are to scale, except that close points are spread out so that their names can be read. Its front joins the times at which each point's ice was first seen to let go (question 4). Those are the same on every diagram, so a point whose ice first let go before the diagram begins is left off the front.
 - Ice lets go when it's seen moving or gone after being solid, or moving with no sighting in the thirty days before.
-- A page that has had no news of the river for five minutes says so.
+- A page that has had no news of the river for five minutes says so, on every screen, and even if its device was asleep for that time.

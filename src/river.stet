@@ -1,10 +1,13 @@
 // The river as a whole.
 import calls { Edit }
-import server/backend { Staff }
+import server/backend { Now, Staff }
 import ../share/places { PlaceName }
 import ./state { State }
 
 export query name(db: State) -> PlaceName by anyone { db.river_name }
+
+// The server's time, to the minute. Every page follows this, to tell when it has lost touch.
+export query time(now: Now) -> Moment by anyone { now.round_down(1m) }
 
 export mutation rename(_: Staff, edit db: State, change: Edit<PlaceName>) -> PlaceName {
   db.river_name = change.over(db.river_name)

@@ -48,22 +48,3 @@ pub view LastSeen(condition: Condition, as_of: Moment) {
     :unknown(none) => <span class="muted">"No reports yet"</span>
   }
 }
-
-// The server moves `as_of` on every minute, so if it stands still, the page has lost touch.
-pub view OutOfDateAlert(as_of: Moment) {
-  var is_out_of_date = false
-
-  task watch {
-    restart on as_of
-
-    @is_out_of_date = false
-    await sleep(5m)
-    @is_out_of_date = true
-  }
-
-  if @is_out_of_date {
-    <p class="alert warning" role="alert">
-      "This page has had no news since {alaska_time.text(as_of)}. The river may have changed."
-    </p>
-  }
-}

@@ -6,6 +6,8 @@ import widgets/dialog
 import widgets/toasts
 import ../../src/account { Profile }
 import ../../src/practice
+import ../../src/river
+import ./out_of_date { OutOfDateAlert }
 import ./practice_controls { PracticeBanner }
 import ./sign_in { SignInAgain }
 
@@ -13,6 +15,7 @@ import ./sign_in { SignInAgain }
 pub view Layout(children: view()) {
   live me = await Server.account.me()
   live is_practice = await Server.practice.is_on()
+  live as_of = await Server.river.time()
 
   task live { await Server.follow_changes() }
 
@@ -24,6 +27,7 @@ pub view Layout(children: view()) {
     <TopBar me={@me}/>
     <main class="flow">
       if @is_practice { <PracticeBanner may_end={@me?.is_coordinator == true}/> }
+      <OutOfDateAlert as_of={@as_of}/>
       <drafts.UnsavedDrafts/>
       children()
       <footer class="muted fine-print">

@@ -3,7 +3,7 @@ import extra/data_table { Query }
 import ../../share/places { Mile }
 import ../../src/overview { Overview, PointNow, Warning }
 import ../../src/reports
-import ./conditions { LastSeen, OutOfDateAlert, Readings }
+import ./conditions { LastSeen, Readings }
 import ./layout { Layout }
 import ./place { miles_text }
 import ./report_log { ReportLog }
@@ -19,7 +19,6 @@ view PlaceScreen(id: Text, edit page: Int = 1, edit page_size: Int = 25) at "/at
       <h1>{here.point.name}</h1>
       <p>"{here.point.kind.label} at mile {miles_text(here.point.mile)}"</p>
     </hgroup>
-    <OutOfDateAlert as_of={@now.as_of}/>
     <Summary here={here} now={@now}/>
     <Warnings now={@now}/>
     <section>

@@ -3,7 +3,7 @@ import ../../src/overview
 import ../../src/river
 import ../../src/timeline { Days }
 import ./alaska_time
-import ./conditions { ConditionsTable, OutOfDateAlert }
+import ./conditions { ConditionsTable }
 import ./diagram_section { DiagramSection }
 import ./layout { Layout }
 import ./warnings { Warnings }
@@ -20,7 +20,6 @@ view RiverScreen(edit days: Days = 3, edit until: Moment? = none) at "/" in Layo
       "As of {alaska_time.text(@now.as_of)} Alaska time · {@reporting} of {@now.points.size.with_noun("point", "points")} reporting"
     </p>
   </hgroup>
-  <OutOfDateAlert as_of={@now.as_of}/>
   if @now.points.is_empty() {
     <p class="empty">"A coordinator hasn't listed this river's points yet."</p>
   } else {

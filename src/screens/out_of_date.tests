@@ -20,6 +20,17 @@ test "a phone that wakes with no signal doesn't pass off last night's river as t
   })
 }
 
+test "setting the device's clock back doesn't put off the alert" {
+  set_time_limit(120s)
+  play(() => {
+    tab = open_tab("/report")
+    tab.set_network(:offline)
+    move_clock(-1h)
+    wait(310s)
+    expect tab.is_visible(alert)
+  })
+}
+
 type Meanwhile = watching | sleeping | going_back
 
 test "every screen says when it has had no news for five minutes, however those pass" {
