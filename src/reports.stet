@@ -7,6 +7,7 @@ import ../share/places { ListedPoint }
 import ../share/sightings { Ice, Note, Sighting, Water }
 import ./access
 import ./points
+import ./roles { Role }
 import ./state { Report, State }
 
 // Anything older is more likely to be a mistyped date.
@@ -37,8 +38,11 @@ export mutation send(edit db: State, edit tx: Tx, report: NewReport) -> Text {
       and saved.point_id == report.point_id
       and (saved.sighting.ice, saved.sighting.water) == (report.ice, report.water)
       and 0s <= when - saved.sighting.seen_at < 1m
+      and saved.note == report.note
       and not saved.is_withdrawn
   }
+
+  claim if succeeds { has_only_changed(old db, db, result) }
 
   NewReport { point_id, ice, water, note, .. } = report
   access.check_may_report(db, tx.user_id, point_id)
@@ -66,7 +70,14 @@ export mutation send(edit db: State, edit tx: Tx, report: NewReport) -> Text {
 
 // A report never changes, so its id says all that the person saw.
 export mutation withdraw(edit db: State, edit tx: Tx, id: Text) {
-  claim if succeeds { db.reports.row(id)?.is_withdrawn == true }
+  claim succeeds
+    == ((old db).reports.row(id) is some(saved)
+      and (old tx.role >= Role.coordinator.rank()
+        or (saved.author_id == old tx.user_id
+          and (old db).is_assigned(old tx.user_id, saved.point_id))))
+  claim if succeeds {
+    db.reports.row(id)?.is_withdrawn == true and has_only_changed(old db, db, id)
+  }
 
   report = db.reports.get(id) else fail calls.not_found("There's no such report.")
   if access.withdrawal_refusal(db, tx.user_id, tx.role, report) is some(reason) {
@@ -74,6 +85,13 @@ export mutation withdraw(edit db: State, edit tx: Tx, id: Text) {
   }
 
   db.reports.put(id, Report { ..report, is_withdrawn: true })
+}
+
+// The rules would let a call add or withdraw further reports that its user could have.
+spec fn has_only_changed(before: State, after: State, id: Str) -> Bool {
+  every other: Text {
+    other == id or after.reports.row(other) == before.reports.row(other)
+  }
 }
 
 pub data LogEntry {
@@ -110,6 +128,10 @@ export query log(
 }
 
 fn log_entry(db: State, user: User?, id: Str) -> LogEntry {
+  claim if succeeds and db.reports.row(id)?.is_withdrawn == true {
+    result.is_withdrawn and result.note == ""
+  }
+
   report = db.reports.get(id) else panic("the index has just listed it")
   LogEntry {
     id,

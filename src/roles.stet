@@ -11,6 +11,9 @@ pub table Role.rank(self) -> Int {
   :admin       => 5
 }
 
+// Whoever joins gets rank 0. The rules go by these ranks, so they wouldn't notice a slip in them.
+claim 0 == Role.observer.rank() < Role.coordinator.rank() < Role.admin.rank()
+
 pub fn with_rank(rank: Int) -> Role {
   Role.all.filter(role => role.rank() <= rank).max_by(role => role.rank()) else :observer
 }
