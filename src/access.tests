@@ -19,7 +19,7 @@ import ./river
 // finds each export by itself, so only what's meant for everyone is listed.
 test "each route keeps users apart" with scenarios {
   set_time_limit(5m)
-  access_test.run(play, set_up_users, [
+  access_test.run(play_with_points, set_up_users, [
     :shared("/_calls/account/join"),
     :shared("/_calls/reset/*"),
     :shared("/_calls/overview/current"),
@@ -107,6 +107,18 @@ const only_for_admins = """
   /_calls/people/set_disabled
   """
 
+// Each user has a point of their own to report for.
+fn play_with_points(scene: fn()) {
+  play(() => {
+    admin = signed_in("admin")
+    for i in 0..access_test.names.size {
+      _ = admin.send(Server.points.add(Point { name: "Camp {i}", mile: Mile.units(i) }))
+    }
+
+    scene()
+  })
+}
+
 // This is called for each of two users, on one server. If the test can't make an export work, it
 // prints a line to add here, and a release waits for that.
 fn set_up_users(name: Str) -> Customer {
@@ -115,13 +127,16 @@ fn set_up_users(name: Str) -> Customer {
   ((clerk, _), (leaver, leaver_id)) =
     (invited("clerk-{name}", :coordinator), invited("left-{name}", :coordinator))
 
-  mile: Mile = if name == access_test.names[0] { 10 } else { 20 }
-  point_id = admin.send(Server.points.add(Point { name: "Mile {mile} Camp", mile }))
+  turn = access_test.names.find(name) else never
+  point_id = admin.send(Server.assignments.list())[turn].id
   user_id = id_of(admin, name)
   for (client, id) in [(user, user_id), (leaver, leaver_id)] {
     admin.send(Server.assignments.add(point_id, id))
     _ = client.send(Server.reports.send(NewReport { point_id, ice: :solid, water: :steady }))
   }
+
+  // This only works once, so it comes last, when the others can try it first.
+  _ = admin.send(Server.points.add(Point { name: "Bluff {turn}", mile: Mile.units(100 + turn) }))
 
   Customer {
     people: [user],
