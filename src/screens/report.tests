@@ -22,6 +22,7 @@ fn fill_in(tab: BrowserTab) {
 test "an observer with one point reports in three taps" {
   play(() => {
     tab = TestRiver().observer("ann", ["Kalskag"]).0.open_tab("/report")
+    expect tab.is_checked("Kalskag")
     fill_in(tab)
     tab.click("Send report")
     expect tab.is_visible("Sent: ice moving, water rising.")
@@ -193,7 +194,7 @@ test "whatever stops a report, it's saved once, with the time of the first try" 
 
     move_clock(3h)
     wait(1m)
-    if trouble is :unassigned { tab.click("Aniak") }  // The form asks again, as that choice went.
+    expect tab.is_checked("Aniak")
     tab.click("Send report")
     expect times_logged() == ["Mar 1, 2027, 12:00 AM"]
   })
@@ -272,5 +273,20 @@ test "however its observer leaves and comes back, an unsent report is whole, and
     // Once it's sent, the next report starts afresh.
     tab.reload()
     expect tab.is_visible("Seen just now.") and not tab.is_checked("Rising")
+  })
+}
+
+test "a report that was saved as its page reloaded isn't sent again unawares" {
+  play(() => {
+    tab = TestRiver().observer("ann", ["Aniak"]).0.open_tab("/report")
+    fill_in(tab)
+    tab.set_network(:late_reply(1s))
+    tab.click("Send report")
+    tab.reload()
+    wait(20s)
+    expect tab.has_text(css("form"), "This may already have been saved.")
+    tab.click("It was saved")
+    expect logged().size == 1 and not tab.is_checked("Rising")
+    expect tab.is_checked("Aniak") and tab.is_visible("Seen just now.")
   })
 }
