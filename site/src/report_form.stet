@@ -44,30 +44,49 @@ pub view ReportForm(points: [ListedPoint]) {
     }
   >
     <drafts.Autosave name="report"/>
+    // Each input is written out, since one that's tied through `...input` isn't checked at first.
     <Question label="Where">
       for listed in points {
-        <Choice name="point_id" value={listed.id} checked={edit @draft.point_id}>
+        <label class="choice">
+          <input
+            type="radio"
+            name="point_id"
+            value={listed.id}
+            checked={edit @draft.point_id}
+            required
+          />
           {listed.point.name}
-        </Choice>
+        </label>
       }
     </Question>
     <Question label="The ice is">
       for ice in Ice.all {
-        <Choice name="ice" value={ice.name} checked={edit @draft.ice} aria-label={ice.label}>
+        <label class="choice">
+          <input
+            type="radio"
+            name="ice"
+            value={ice.name}
+            checked={edit @draft.ice}
+            aria-label={ice.label}
+            required
+          />
           <IceReading ice={ice}/><small>{ice.hint}</small>
-        </Choice>
+        </label>
       }
     </Question>
     <Question label="The water is">
       for water in Water.all {
-        <Choice
-          name="water"
-          value={water.name}
-          checked={edit @draft.water}
-          aria-label={water.label}
-        >
+        <label class="choice">
+          <input
+            type="radio"
+            name="water"
+            value={water.name}
+            checked={edit @draft.water}
+            aria-label={water.label}
+            required
+          />
           <WaterReading water={water}/><small>{water.hint}</small>
-        </Choice>
+        </label>
       }
     </Question>
     <WhenSeen earlier={edit @draft.earlier}/>
@@ -87,11 +106,8 @@ view Question(label: Str, children: view()) {
   </fieldset>
 }
 
-view Choice(children: view(), ...input) {
-  <label class="choice"><input type="radio" required .../>children()</label>
-}
-
 view WhenSeen(edit earlier: Draft<AlaskaTime?>) {
+  // The time that `send` notes is for another try, so it isn't shown until the first has failed.
   live is_sending_just_now = Server.reports.send.pending.any(it => it.args.report.seen_at is none)
 
   if @earlier.is_on() and not @is_sending_just_now {
