@@ -1,5 +1,6 @@
 // A page that has had no news of the river for five minutes says so.
-import test_tabs { css, open_tab, role }
+import test_server
+import test_tabs { BrowserTab, css, open_tab, role }
 import server/scenarios { becomes_true, move_clock, wait }
 import ../helpers { TestRiver }
 import ../main { play }
@@ -56,4 +57,38 @@ test "every screen says when it has had no news for five minutes, however those 
 
 fn let_pass(time: Duration, meanwhile: Meanwhile) {
   if meanwhile is :sleeping { move_clock(time) } else { wait(time) }
+}
+
+// From now on this query fails, and the rest get through.
+fn lose_only(tab: BrowserTab, query: Str) {
+  tab.set_network(:lost_request(test_server.every_time), only: "/_calls/{query}")
+
+  // Changes to every query come in one reply, until the page has to ask for each afresh.
+  tab.hide()
+  tab.show()
+}
+
+fn alerts(tab: BrowserTab) -> List<Text> { tab.texts(css("main .alert.warning")) }
+
+test "an old river brings the alert, even though the server can still tell the time" {
+  set_time_limit(120s)
+  is_at_tuluksak = each(true, false)
+  play(() => {
+    river = TestRiver()
+    (ann, _) = river.observer("ann", ["Kalskag", "Tuluksak"])
+    _ = ann.send(river.report("Kalskag", :solid, :steady))
+    _ = ann.send(river.report("Tuluksak", :solid, :falling))
+    tab = open_tab(if is_at_tuluksak { "/at/{river.id("Tuluksak")}" } else { "/" })
+    lose_only(tab, "overview/current")
+    wait(2m)
+    _ = ann.send(river.report("Kalskag", :solid, :rising))
+    wait(2m)
+    expect alerts(tab) == []
+    wait(4m)
+    expect alerts(tab) == [alert] and tab.count(css(".jam-card")) == 0
+
+    tab.set_network(:ok)
+    expect becomes_true(1m, () => tab.is_visible("Between Kalskag and Tuluksak"))
+    expect alerts(tab) == []
+  })
 }
