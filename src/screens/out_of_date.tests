@@ -28,7 +28,7 @@ test "setting the device's clock back doesn't put off the alert" {
     tab.set_network(:offline)
     move_clock(-1h)
     wait(310s)
-    expect tab.is_visible(alert)
+    expect alerts(tab) == [alert]
   })
 }
 
@@ -49,7 +49,7 @@ test "every screen says when it has had no news for five minutes, however those 
 
     let_pass(1m, meanwhile)
     wait(10s)
-    expect tab.is_visible(alert)
+    expect alerts(tab) == [alert]
     tab.set_network(:ok)
     expect becomes_true(1m, () => tab.count(css("main .alert.warning")) == 0)
   })
@@ -90,5 +90,66 @@ test "an old river brings the alert, even though the server can still tell the t
     tab.set_network(:ok)
     expect becomes_true(1m, () => tab.is_visible("Between Kalskag and Tuluksak"))
     expect alerts(tab) == []
+  })
+}
+
+test "whichever query fails, a screen alerts just when what it shows of the present is old" {
+  set_time_limit(120s)
+  (address, lost, is_old) = each<(Str, Str, Bool)>(
+    ("/", "overview/current", true),
+    ("/", "timeline/ending", true),
+    ("/", "river/time", false),
+    ("/?until=2027-02-27T00:00:00Z", "overview/current", true),
+    ("/?until=2027-02-27T00:00:00Z", "timeline/ending", false),
+    ("/at/Aniak", "overview/current", true),
+    ("/at/Aniak", "river/time", false),
+    ("/people", "overview/current", true),
+    ("/people", "river/time", false),
+    ("/log", "river/time", true),
+    ("/points", "river/time", true),
+    ("/report", "river/time", true),
+  )
+  play(() => {
+    river = TestRiver()
+    tab = river.cora.open_tab(address.replace("Aniak", river.id("Aniak")))
+    lose_only(tab, lost)
+    move_clock(4m)
+    wait(10s)
+    expect alerts(tab) == []
+
+    wait(70s)
+    expect alerts(tab) == if is_old { [alert] } else { [] }
+    tab.set_network(:ok)
+    expect becomes_true(1m, () => alerts(tab) == [])
+  })
+}
+
+test "Back to a river that can't be refreshed doesn't start its five minutes again" {
+  set_time_limit(120s)
+  play(() => {
+    tab = open_tab("/at/{TestRiver().id("Aniak")}")
+    tab.click("Log")
+    tab.set_network(:lost_request(test_server.every_time), only: "/_calls/overview/current")
+    wait(4m)
+    tab.back()
+    wait(10s)
+    expect tab.is_visible("Settlement at mile 0") and alerts(tab) == []
+    wait(70s)
+    expect alerts(tab) == [alert]
+
+    // The log isn't out of date.
+    tab.click("Log")
+    expect becomes_true(10s, () => alerts(tab) == [])
+  })
+}
+
+test "setting the server's clock back doesn't put off the alert for an old river" {
+  set_time_limit(120s)
+  play(() => {
+    tab = open_tab("/at/{TestRiver().id("Aniak")}")
+    lose_only(tab, "overview/current")
+    move_clock(-1h)
+    wait(310s)
+    expect alerts(tab) == [alert]
   })
 }
