@@ -6,6 +6,7 @@ import ../../share/sightings { Ice, Water }
 import ../../src/timeline { Days, Timeline }
 import ./alaska_time
 import ./diagram { Diagram }
+import ./out_of_date { ShowsRiver }
 import ./readings { IceReading, UnknownReading, WaterReading }
 import ./warnings { mark_label }
 
@@ -31,6 +32,7 @@ pub view DiagramSection(shown: Timeline, now: Moment, edit days: Days, edit unti
       </div>
       <Paging shown={shown} now={now} until={edit @until}/>
     </header>
+    if shown.is_current { <ShowsRiver as_of={shown.end}/> }
     <Diagram shown={shown}/>
     <Key/>
     <tooltips.Tooltips/>

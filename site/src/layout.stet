@@ -15,7 +15,7 @@ import ./sign_in { SignInAgain }
 pub view Layout(children: view()) {
   live me = await Server.account.me()
   live is_practice = await Server.practice.is_on()
-  live as_of = await Server.river.time()
+  live server_time = await Server.river.time()
 
   task live { await Server.follow_changes() }
 
@@ -27,7 +27,7 @@ pub view Layout(children: view()) {
     <TopBar me={@me}/>
     <main class="flow">
       if @is_practice { <PracticeBanner may_end={@me?.is_coordinator == true}/> }
-      <OutOfDateAlert as_of={@as_of}/>
+      <OutOfDateAlert server_time={@server_time}/>
       <drafts.UnsavedDrafts/>
       children()
       <footer class="muted fine-print">

@@ -1,24 +1,60 @@
-// Says when the page has lost touch with the server.
+// Says when what's on the screen is five minutes old.
+import runs { on_exit }
 import ./alaska_time
 
-// The server moves `as_of` on every minute, so if it stands still, the page has had no news.
-pub view OutOfDateAlert(as_of: Moment) {
+// The `as_of` of each `ShowsRiver` that's drawn.
+var shown_times: List<Moment> = []
+
+// Draw this with anything that shows the river's present state, so that the alert goes by its age.
+// One query can fail while the rest get through.
+pub view ShowsRiver(as_of: Moment) {
+  task register {
+    restart on as_of
+
+    shown = as_of
+    @shown_times.push(shown)
+    _exit = on_exit(() => {
+      if @shown_times.find(shown) is some(i) { _ = @shown_times.remove(i) }
+    })
+
+    await until false
+  }
+}
+
+// A time that the server gave, and when the page heard it.
+data Heard { as_of: Moment, clock_at: Moment, timer_at: MonotonicTime }
+
+fn Heard.new(as_of: Moment) -> Heard {
+  Heard { as_of, clock_at: Clock.now(), timer_at: Clock.monotonic() }
+}
+
+// A timer stands still while the device sleeps, and a clock can be set back, so this asks both.
+fn Heard.time_now(self) -> Moment {
+  @as_of + max(Clock.now() - @clock_at, Clock.monotonic() - @timer_at)
+}
+
+// The server moves its times on every minute, so one that stands still has had no news.
+pub view OutOfDateAlert(server_time: Moment) {
+  live as_of = @shown_times.min() else server_time
+  var last_time = Heard(server_time)
+  var last_shown = Heard(server_time)
   var is_out_of_date = false
 
   task watch {
-    restart on as_of
+    restart on server_time, @as_of
 
+    if @last_time.as_of != server_time { @last_time = Heard(server_time) }
+    if @last_shown.as_of != @as_of { @last_shown = Heard(@as_of) }
     @is_out_of_date = false
 
-    // A timer stands still while the device sleeps, and a clock can be set back, so this asks both.
-    (heard_at, timer_at) = (Clock.now(), Clock.monotonic())
-    while max(Clock.now() - heard_at, Clock.monotonic() - timer_at) < 5m { await sleep(5s) }
+    // Back can show a river that's old already, and the server's clock can be set back too.
+    while max(@last_time.time_now(), @last_shown.time_now()) - @as_of < 5m { await sleep(5s) }
     @is_out_of_date = true
   }
 
   if @is_out_of_date {
     <p class="alert warning" role="alert">
-      "This page has had no news since {alaska_time.text(as_of)}. The river may have changed."
+      "This page has had no news since {alaska_time.text(@as_of)}. The river may have changed."
     </p>
   }
 }

@@ -11,6 +11,7 @@ import ../../src/people { Person }
 import ../../src/roles { Role }
 import ./call_list { CallList }
 import ./layout { DialogButtons, Field, Layout }
+import ./out_of_date { ShowsRiver }
 
 view PeopleScreen() at "/people" in Layout {
   live everyone = await Server.people.list()
@@ -28,6 +29,7 @@ view PeopleScreen() at "/people" in Layout {
   </header>
   <section>
     <h2>"Silent points, and who to call"</h2>
+    <ShowsRiver as_of={@now.as_of}/>
     <CallList now={@now} assigned={@assigned} everyone={@everyone}/>
   </section>
   <section>

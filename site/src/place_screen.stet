@@ -5,6 +5,7 @@ import ../../src/overview { Overview, PointNow, Warning }
 import ../../src/reports
 import ./conditions { LastSeen, Readings }
 import ./layout { Layout }
+import ./out_of_date { ShowsRiver }
 import ./place { miles_text }
 import ./report_log { ReportLog }
 import ./warnings { Warnings, mark_label }
@@ -14,6 +15,7 @@ view PlaceScreen(id: Text, edit page: Int = 1, edit page_size: Int = 25) at "/at
   live log = await Server.reports.log(id, Query { page: @page, page_size: @page_size })
 
   if @now.points.first_where(it => it.id == id) is some(here) {
+    <ShowsRiver as_of={@now.as_of}/>
     <title>{here.point.name}</title>
     <hgroup>
       <h1>{here.point.name}</h1>

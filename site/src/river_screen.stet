@@ -6,6 +6,7 @@ import ./alaska_time
 import ./conditions { ConditionsTable }
 import ./diagram_section { DiagramSection }
 import ./layout { Layout }
+import ./out_of_date { ShowsRiver }
 import ./warnings { Warnings }
 
 view RiverScreen(edit days: Days = 3, edit until: Moment? = none) at "/" in Layout {
@@ -14,6 +15,7 @@ view RiverScreen(edit days: Days = 3, edit until: Moment? = none) at "/" in Layo
   live shown = await Server.timeline.ending(@until, @days)
   live reporting = @now.points.count(row => row.condition is :reporting(_))
 
+  <ShowsRiver as_of={@now.as_of}/>
   <hgroup>
     <h1>{@name}</h1>
     <p>

@@ -63,9 +63,11 @@ fn let_pass(time: Duration, meanwhile: Meanwhile) {
 fn lose_only(tab: BrowserTab, query: Str) {
   tab.set_network(:lost_request(test_server.every_time), only: "/_calls/{query}")
 
-  // Changes to every query come in one reply, until the page has to ask for each afresh.
+  // Changes to every query come in one reply, which only leaves out one that the page has asked for
+  // afresh, and given up on.
   tab.hide()
   tab.show()
+  wait(10s)
 }
 
 fn alerts(tab: BrowserTab) -> List<Text> { tab.texts(css("main .alert.warning")) }
@@ -129,10 +131,11 @@ test "Back to a river that can't be refreshed doesn't start its five minutes aga
   play(() => {
     tab = open_tab("/at/{TestRiver().id("Aniak")}")
     tab.click("Log")
-    tab.set_network(:lost_request(test_server.every_time), only: "/_calls/overview/current")
     wait(4m)
+    tab.set_network(:offline)
     tab.back()
     wait(10s)
+    lose_only(tab, "overview/current")
     expect tab.is_visible("Settlement at mile 0") and alerts(tab) == []
     wait(70s)
     expect alerts(tab) == [alert]
