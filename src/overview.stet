@@ -74,12 +74,12 @@ spec fn has_each_point_as_reported(db: State, shown: Overview) -> Bool {
     and every it in shown.points { is_reported(db, it.id, shown.as_of, it.condition.sighting()) }
 }
 
-// The histories are what the saved reports say of the last three days, and the warnings are just
+// The histories are what the saved reports say of the last fourteen days, and the warnings are just
 // the marks that the rules give for those.
 spec fn has_warnings_from(db: State, histories: [History], shown: Overview) -> Bool {
   histories.size == shown.points.size
     and (every i, it in shown.points {
-      is_history_of(db, it.id, shown.as_of - 72h, shown.as_of, histories[i])
+      is_history_of(db, it.id, shown.as_of - 24h * 14, shown.as_of, histories[i])
     })
     and are_marks_at(histories, shown.as_of, shown.warnings.map(it => it.mark))
 }

@@ -2,7 +2,7 @@ import server/scenarios { anonymous }
 import ../share/places { Mile }
 import ../share/sightings { Ice }
 import ./breakup/history { hour, seen }
-import ./breakup/model { Step }
+import ./breakup/model { LongJam, ModelReport, Step }
 import ./helpers { TestRiver }
 import ./main { play }
 import ./reported { save }
@@ -97,8 +97,14 @@ test "the diagram's spells and episodes agree with the model in every hour" (
   days: Days,
   shown_until: u8,
 ) {
-  sent = model.reports_for(steps)
-  last = Int(shown_until)
+  compare_with_model(model.reports_for(steps), days, shown_until)
+}
+
+test "the diagram of a long jam agrees with the model too" (jam: LongJam, days: Days, extra: u8) {
+  compare_with_model(jam.reports(), days, 330 + Int(extra))
+}
+
+fn compare_with_model(sent: [ModelReport], days: Days, last: Int) {
   shown = ending(river_with(model.by_point(sent)), hour(2_000), hour(last), days)
   expected = model.hourly_marks(sent, shown.lanes.size, last)
   for asked in max(last - 24 * days, 0)..last {

@@ -30,17 +30,40 @@ pub spec fn carries_over(waters: [Water?], earlier: Bracket, later: Bracket) -> 
     and (later.lower == earlier.lower or waters[later.lower] is not none)
 }
 
+pub spec fn is_unwatched(waters: [Water?], bracket: Bracket) -> Bool {
+  bracket.lower < waters.size and waters[bracket.upper] is none and waters[bracket.lower] is none
+}
+
+pub spec fn is_confirmed(waters: [Water?], suspicion: Suspicion) -> Bool {
+  suggests_jam(waters, suspicion.bracket) and suspicion == Suspicion { bracket: suspicion.bracket }
+}
+
+// What's left of a suspicion goes on with its fourteen days. Its three days run only while both of
+// its own ends are unknown, and start again after any break.
+pub spec fn continues(waters: [Water?], earlier: Suspicion, later: Suspicion, at: Moment) -> Bool {
+  carries_over(waters, earlier.bracket, later.bracket)
+    and later.unconfirmed_since == (earlier.unconfirmed_since else at)
+    and if is_unwatched(waters, later.bracket) {
+      later.unwatched_since == (earlier.unwatched_since else at)
+    } else {
+      later.unwatched_since is none
+    }
+}
+
+pub spec fn has_time_left(suspicion: Suspicion, at: Moment) -> Bool {
+  at - (suspicion.unconfirmed_since else at) < 24h * 14
+    and at - (suspicion.unwatched_since else at) < 24h * 3
+}
+
 // A confirmed suspicion stands by the brief's rule. Any other is what's left of one that stood an
-// instant before, until it has been unconfirmed for three days.
+// instant before, until its time is up.
 pub spec fn stands(histories: [History], suspicion: Suspicion, at: Moment) -> Bool {
   decreases at.micros() + (1 << 59)
 
   waters = waters_at(histories, at)
-  since = suspicion.unconfirmed_since else return suggests_jam(waters, suspicion.bracket)
-  at - 1us < at and at - since < 72h and any previous: Suspicion {
-    stands(histories, previous, at - 1us)
-      and since == (previous.unconfirmed_since else at)
-      and carries_over(waters, previous.bracket, suspicion.bracket)
+  if suspicion.unconfirmed_since is none { return is_confirmed(waters, suspicion) }
+  at - 1us < at and has_time_left(suspicion, at) and any previous: Suspicion {
+    stands(histories, previous, at - 1us) and continues(waters, previous, suspicion, at)
   }
 }
 

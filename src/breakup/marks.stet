@@ -1,20 +1,28 @@
 // Follows possible jams through time. An observer may go silent because their village is flooding,
-// so a bracket that loses an end stays marked until a report contradicts it.
+// so a bracket that loses an end stays marked for a time, unless a report contradicts it.
 import ../../share/sightings { Sighting, Water }
 import ./brackets { Bracket, possible_jams, suggests_jam, widens_to }
 import ./history { History, silence_limit }
 import ./mark_rules {
-  are_marks_at, are_right_at, carries_over, has_no_stretch_twice, is_uncontradicted, stands,
-  waters_at,
+  are_marks_at, are_right_at, carries_over, continues, has_no_stretch_twice, has_time_left,
+  is_confirmed, is_uncontradicted, is_unwatched, stands, waters_at,
 }
 
 part proofs/marks
 
-// How long a mark outlasts the reports that it came from.
-pub const memory = 72h
+// The longest that a mark outlasts the reports that it came from.
+pub const memory = 336h
 
-// `unconfirmed_since` is none while both of the bracket's ends are reporting.
-pub data Suspicion { bracket: Bracket, unconfirmed_since: Moment? = none }
+// How long it lasts with both of its ends unknown.
+const unwatched_limit = 72h
+
+// `unconfirmed_since` is none while both of the bracket's ends are reporting, and `unwatched_since`
+// is none while either is.
+pub data Suspicion {
+  bracket: Bracket,
+  unconfirmed_since: Moment? = none,
+  unwatched_since: Moment? = none,
+}
 
 // The stretch to show for a suspicion, which takes in the silent points around it.
 pub data Mark { bracket: Bracket, suspicion: Suspicion }
@@ -56,7 +64,10 @@ pub fn replay(histories: [History], start: Moment, end: Moment) -> List<Frame> {
 spec fn is_turning_point(histories: [History], at: Moment) -> Bool {
   any point_history in histories {
     any sighting in point_history.sightings {
-      at == sighting.seen_at or at == sighting.seen_at + 12h or at == sighting.seen_at + 84h
+      at == sighting.seen_at
+        or at == sighting.seen_at + 12h
+        or at == sighting.seen_at + 84h
+        or at == sighting.seen_at + 348h
     }
   }
 }
@@ -67,14 +78,14 @@ spec fn are_turning_points(
   end: Moment,
   times: [Moment],
 ) -> Bool {
-  times.has(start - 72h)
+  times.has(start - 336h)
     and times.has(start)
-    and (every at in times { start - 72h <= at <= end })
+    and (every at in times { start - 336h <= at <= end })
     and (every later in 0..times.size {
       every earlier in 0..later { times[earlier] <= times[later] }
     })
     and every at: Moment {
-      if start - 72h <= at <= end and is_turning_point(histories, at) { times.has(at) }
+      if start - 336h <= at <= end and is_turning_point(histories, at) { times.has(at) }
     }
 }
 
@@ -93,7 +104,9 @@ fn turning_points(histories: [History], start: Moment, end: Moment) -> List<Mome
       invariant every at in earlier { times.has(at) }
       invariant has_turns_of(times, point_history.sightings[..made])
 
-      for age in [0s, silence_limit, silence_limit + memory] { times.push(sighting.seen_at + age) }
+      for age in [0s, silence_limit, silence_limit + unwatched_limit, silence_limit + memory] {
+        times.push(sighting.seen_at + age)
+      }
     }
   }
 
@@ -109,12 +122,10 @@ spec fn follows_from(
   every suspicion: Suspicion {
     later.has(suspicion) == match suspicion.unconfirmed_since {
       // The confirmed ones are just those that the brief's rule gives.
-      none => suggests_jam(waters, suspicion.bracket)
-      // The others are just what's left of earlier ones, for three days.
-      some(since) => at - since < 72h and any previous in earlier {
-        since == (previous.unconfirmed_since else at)
-          and carries_over(waters, previous.bracket, suspicion.bracket)
-      }
+      none => is_confirmed(waters, suspicion)
+      // The others are just what's left of earlier ones, until their time is up.
+      some(_) => has_time_left(suspicion, at)
+        and any previous in earlier { continues(waters, previous, suspicion, at) }
     }
   }
 }
@@ -122,10 +133,9 @@ spec fn follows_from(
 fn reconsider(earlier: [Suspicion], waters: [Water?], at: Moment) -> List<Suspicion> {
   claim follows_from(earlier, waters, at, result)
 
-  // For three days, silence alone clears nothing.
+  // Until one of its times is up, silence alone clears nothing.
   claim every previous in earlier {
-    if is_uncontradicted(waters, previous.bracket)
-        and at - (previous.unconfirmed_since else at) < 72h {
+    if is_uncontradicted(waters, previous.bracket) and has_time_left(previous, at) {
       any kept in result { kept.bracket == previous.bracket }
     }
   }
@@ -137,7 +147,10 @@ fn reconsider(earlier: [Suspicion], waters: [Water?], at: Moment) -> List<Suspic
     since = previous.unconfirmed_since else at
     if at - since >= memory { continue }
     for bracket in not_ruled_out(previous.bracket, waters) {
-      suspicions.push(Suspicion { bracket, unconfirmed_since: since })
+      is_watched = waters[bracket.upper] is not none or waters[bracket.lower] is not none
+      unwatched_since = if is_watched { none } else { some(previous.unwatched_since else at) }
+      if at - (unwatched_since else at) >= unwatched_limit { continue }
+      suspicions.push(Suspicion { bracket, unconfirmed_since: since, unwatched_since })
     }
   }
 

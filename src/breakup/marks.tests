@@ -1,6 +1,6 @@
 import ../../share/sightings { Sighting }
 import ./history { hour, seen }
-import ./model { Step }
+import ./model { LongJam, ModelReport, Step }
 
 // Describes the marks at an hour. "1-2" is a possible jam, and "1-2?" is one that isn't ruled out.
 fn marks_at(at_hour: Int, points: [List<Sighting>]) -> Text {
@@ -44,7 +44,43 @@ test "a report from either end, or from between them, settles it" {
   expect marks_at(each(20, 40), [[rose], [seen(20, :steady)], [fell]]) == ""
 }
 
-test "reports from inside a silent bracket can leave a doubt at each end, but no more time" {
+// The same water every six hours, from one hour through another.
+fn steadily(water: Water, first: Int, last: Int) -> List<Sighting> {
+  List.filled_by((last - first) / 6 + 1, turn => seen(first + 6 * turn, water))
+}
+
+test "while either end reports what it did, silence at the other clears nothing for fourteen days" {
+  points = each<List<List<Sighting>>>(
+    [steadily(:rising, 0, 400), [seen(0, :falling)]],
+    [[seen(0, :rising)], steadily(:falling, 0, 400)],
+  )
+  expect marks_at(each(12, 84, 347), points) == "0-1?"
+  expect marks_at(348, points) == ""
+}
+
+test "the three days are counted while both ends are unknown, and start again after a break" {
+  (again, gone_at) = each((0, 180), (170, 254), (180, 264), (181, 180))
+  points: List<List<Sighting>> = [
+    steadily(:rising, 0, 96) + [seen(again, :rising)],
+    [seen(0, :falling)],
+  ]
+  expect marks_at(gone_at - 1, points) == "0-1?"
+  expect marks_at(each(gone_at, gone_at + 1), points) == ""
+}
+
+test "a shorter stretch rests on its own two points, within the old mark's fourteen days" {
+  (last_inside, gone_at) = each((100, 184), (400, 348))
+  points: List<List<Sighting>> = [
+    [seen(0, :rising)],
+    steadily(:falling, 100, last_inside),
+    steadily(:falling, 0, 400),
+  ]
+  expect marks_at(100, points) == "0-1?"
+  expect marks_at(gone_at - 1, points).starts_with("0-")
+  expect marks_at(gone_at, points) == ""
+}
+
+test "reports from inside a silent bracket can leave a doubt at each end" {
   points: List<List<Sighting>> = [
     [seen(0, :rising)],
     [seen(80, :falling)],
@@ -52,8 +88,9 @@ test "reports from inside a silent bracket can leave a doubt at each end, but no
     [seen(0, :falling)],
   ]
   expect marks_at(79, points) == "0-3?"
-  expect marks_at(each(80, 83), points) == "0-1? 2-3?"
-  expect marks_at(84, points) == ""
+  expect marks_at(each(80, 84, 91), points) == "0-1? 2-3?"
+  expect marks_at(163, points) == "0-3?"
+  expect marks_at(164, points) == ""
 }
 
 test "a jam that's confirmed again gets three more days" {
@@ -79,9 +116,16 @@ test "a replay agrees with asking afresh at any hour" (sent: List<(u8, u8, Water
 }
 
 test "a replay agrees with the model in every hour" (steps: [Step; 16], skipped: u8) {
-  sent = model.reports_for(steps)
-  (points, latest) = (model.by_point(sent), sent[sent.size - 1].hour)
-  (first, last) = (min(Int(skipped), latest), latest + 90)
+  compare_with_model(model.reports_for(steps), skipped)
+}
+
+test "a long jam agrees with the model in every hour" (jam: LongJam, skipped: u8) {
+  compare_with_model(jam.reports(), 2 * Int(skipped))
+}
+
+fn compare_with_model(sent: [ModelReport], skipped: Int) {
+  (points, latest) = (model.by_point(sent), sent.map(it => it.hour).max() else never)
+  (first, last) = (min(skipped, latest), latest + 90)
   frames = replay(points.map(sightings => History(sightings)), hour(first), hour(last))
   expected = model.hourly_marks(sent, points.size, last)
   for asked in first..=last {

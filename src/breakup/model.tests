@@ -21,6 +21,22 @@ pub fn reports_for(steps: [Step]) -> List<ModelReport> {
   sent
 }
 
+// Busy reports settle every mark long before its fourteenth day. So this draws a jam of which one
+// end goes on reporting, and only a few other reports.
+pub data LongJam { is_watched_from_above: Bool, pace: u8, others: [(u8, u8, Water); 3] }
+
+pub fn LongJam.reports(self) -> List<ModelReport> {
+  above = ModelReport { point: 1, hour: 0, water: :rising }
+  below = ModelReport { point: 3, hour: 0, water: :falling }
+  watcher = if @is_watched_from_above { above } else { below }
+  apart = [11, 12, 40, 83, 84, 85][@pace % 6]
+  [above, below]
+    + List.filled_by(400 / apart, turn => ModelReport { ..watcher, hour: (turn + 1) * apart })
+    + @others.map(
+      ((point, time, water)) => ModelReport { point: point % 5, hour: 2 * Int(time), water }
+    )
+}
+
 pub fn by_point(sent: [ModelReport]) -> List<List<Sighting>> {
   var points = List.filled(5, List<Sighting>())
   for report in sent { points[report.point].push(seen(report.hour, report.water)) }
@@ -34,6 +50,7 @@ pub fn hourly_marks(sent: [ModelReport], points: Size, last_hour: Int) -> List<L
   for hour in 0..=last_hour {
     waters = List.filled_by(points, point => water_at(sent, point, hour))
     last_confirmed = an_hour_on(last_confirmed, waters, hour)
+    last_confirmed.retain(((upper, lower), _) => was_watched(sent, upper, lower, hour))
     described.push(shown(last_confirmed, waters, hour))
   }
 
@@ -47,6 +64,11 @@ pub fn water_at(sent: [ModelReport], point: Int, hour: Int) -> Water? {
   }
 
   none
+}
+
+// Either point was known in this hour, or at some time in the three days before it.
+fn was_watched(sent: [ModelReport], upper: Int, lower: Int, hour: Int) -> Bool {
+  sent.any(it => (it.point == upper or it.point == lower) and 0 <= hour - it.hour < 12 + 72)
 }
 
 // Each stretch that's suspected, with the last hour in which reports confirmed it.
@@ -65,7 +87,7 @@ fn an_hour_on(before: Map<(Int, Int), Int>, waters: [Water?], hour: Int) -> Map<
           else => false
         }
 
-        if is_inherited and hour - confirmed <= 72 {
+        if is_inherited and hour - confirmed <= 14 * 24 {
           after[(upper, lower)] = max(confirmed, after.get((upper, lower)) else confirmed)
         }
       }
