@@ -2,11 +2,12 @@
 import fields
 import server/backend { Now }
 import ../share/places { ListedPoint, Point }
-import ../share/sightings { Sighting }
+import ../share/sightings { Sighting, Water }
 import ./breakup/brackets { Settlements }
 import ./breakup/history { History }
 import ./breakup/mark_rules { are_marks_at, are_right_at }
 import ./breakup/marks { Mark }
+import ./breakup/notices { Notice, are_notices_for, notices_for }
 import ./points
 import ./reported { is_history_of, is_reported }
 import ./state { State }
@@ -18,10 +19,15 @@ pub data PointNow { key id: Text, point: Point, condition: Condition }
 
 pub PointNow is fields.Fields
 
-// Its positions are in the overview's `points`.
 pub data Warning { mark: Mark, settlements: Settlements }
 
-pub data Overview { as_of: Moment, points: List<PointNow>, warnings: List<Warning> }
+// The positions in a warning or a notice are in `points`.
+pub data Overview {
+  as_of: Moment,
+  points: List<PointNow>,
+  warnings: List<Warning>,
+  notices: List<Notice>,
+}
 
 export query current(db: State, now: Now) -> Overview by anyone {
   claim succeeds and 0s <= now - result.as_of < 1m
@@ -31,6 +37,11 @@ export query current(db: State, now: Now) -> Overview by anyone {
   }
 
   claim if succeeds { names_the_nearest_settlements(result) }
+  claim if succeeds {
+    are_notices_for(waters_shown(result), result.warnings.map(it => it.mark), result.notices)
+  }
+
+  claim if succeeds { never_passes_off_silence(result) }
 
   // Sightings are timed to the minute, so this loses nothing, and saves sending a page each tick.
   as_of = now.round_down(1m)
@@ -51,6 +62,7 @@ export query current(db: State, now: Now) -> Overview by anyone {
       mark,
       settlements: brackets.settlements_near(mark.bracket, kinds),
     }),
+    notices: notices_for(histories.map(it => it.current(as_of)?.water), present.marks),
   }
 
   prove shown.warnings.map(it => it.mark) == present.marks
@@ -82,6 +94,21 @@ spec fn has_warnings_from(db: State, histories: [History], shown: Overview) -> B
       is_history_of(db, it.id, shown.as_of - 24h * 14, shown.as_of, histories[i])
     })
     and are_marks_at(histories, shown.as_of, shown.warnings.map(it => it.mark))
+}
+
+spec fn waters_shown(shown: Overview) -> [Water?] {
+  shown.points.map(it => it.condition.sighting()?.water)
+}
+
+// Rising water with an unknown point just below always has a mark or a notice.
+spec fn never_passes_off_silence(shown: Overview) -> Bool {
+  every below in 1..shown.points.size {
+    if shown.points[below - 1].condition.sighting()?.water == :rising
+        and shown.points[below].condition is :unknown(_) {
+      (any it in shown.warnings { it.mark.bracket.upper < below <= it.mark.bracket.lower })
+        or any it in shown.notices { it.rising == below - 1 }
+    }
+  }
 }
 
 spec fn names_the_nearest_settlements(shown: Overview) -> Bool {

@@ -2,6 +2,7 @@ import server/scenarios { anonymous }
 import ../share/sightings { Water }
 import ./breakup/marks { describe }
 import ./breakup/model { ModelReport }
+import ./breakup/notices { describe_notice }
 import ./helpers { TestRiver }
 import ./main { play }
 import ./reports { NewReport }
@@ -13,7 +14,7 @@ const hours_ago = [0, 1, 11, 12, 13, 20, 75, 83, 84, 90]
 
 data Sent { point: u8, age: u8, water: Water, is_withdrawn: Bool }
 
-test "a visitor's warnings agree with the model, with late, corrected and withdrawn reports" (
+test "warnings and notices agree with the model, with late, corrected and withdrawn reports" (
   all_sent: [Sent; 14],
 ) with scenarios {
   set_time_limit(120s)
@@ -37,8 +38,9 @@ test "a visitor's warnings agree with the model, with late, corrected and withdr
         standing.push(ModelReport { point, hour: 100 - age, water: sent.water })
       }
 
-      warnings = anonymous().send(Server.overview.current()).warnings
-      expect warnings.map(it => describe(it.mark)).sorted()
+      shown = anonymous().send(Server.overview.current())
+      expect shown.notices.map(describe_notice) == model.notices_at(standing, names.size, 100)
+      expect shown.warnings.map(it => describe(it.mark)).sorted()
         == model.hourly_marks(standing, names.size, 100)[100]
     }
   })

@@ -1,5 +1,8 @@
 .warnings { display: grid; gap: 1rem }
 
+/* It's plainer than a mark, but mustn't be taken at a glance for the words about a quiet river. */
+.silence-notice { max-width: none; border-inline-start: 4px solid var(--unconfirmed); font-weight: 600 }
+
 .jam-card {
   --tone: var(--jam);
   display: grid; gap: .75rem 3rem; border: 2px solid var(--tone);

@@ -1,5 +1,6 @@
-// The stretches where a jam may be, and the settlements near each.
+// The stretches where a jam may be, the settlements near each, and the notices beneath them.
 import icons { Icon }
+import ../../src/breakup/notices { Notice }
 import ../../src/overview { Overview, PointNow, Warning }
 import ./alaska_time
 import ./place { miles_text }
@@ -13,17 +14,26 @@ pub view Warnings(now: Overview) {
 
   if now.warnings.is_empty() and @reporting < 2 {
     <p class="alert no-marks">"Too few points are reporting to tell where a jam may be."</p>
-  } else if now.warnings.is_empty() {
+  } else if now.warnings.is_empty() and now.notices.is_empty() {
     <p class="alert no-marks">
       "The reports don't point to a jam at the moment. One can still form anywhere, at any time."
     </p>
-  } else {
+  }
+  if not now.warnings.is_empty() or not now.notices.is_empty() {
     <div class="warnings">
       for warning in now.warnings key warning.mark.bracket {
         <WarningCard warning={warning} points={now.points}/>
       }
+      for notice in now.notices key notice.rising {
+        <p class="alert silence-notice">{notice_text(notice, now.points)}</p>
+      }
     </div>
   }
+}
+
+fn notice_text(notice: Notice, points: [PointNow]) -> Text {
+  silent = points[notice.rising + 1..notice.last_silent + 1].map(it => it.point.name).join(", ")
+  "Water is rising at {points[notice.rising].point.name}, and there's no word from {silent}."
 }
 
 view WarningCard(warning: Warning, points: [PointNow]) {

@@ -41,7 +41,7 @@ pub fn possible_jams(waters: [Water?]) -> List<Bracket> {
   found
 }
 
-fn next_reporting(waters: [Water?], upper: Size) -> Size? {
+pub fn next_reporting(waters: [Water?], upper: Size) -> Size? {
   for lower in upper + 1..waters.size {
     if waters[lower] is not none { return lower }
   }

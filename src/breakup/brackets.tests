@@ -1,5 +1,5 @@
 // Reads a river such as "^?v", in which the water rises, is unknown, and then falls. "-" is steady.
-fn river(picture: Str) -> List<Water?> { picture.bytes.map(water_for) }
+pub fn river(picture: Str) -> List<Water?> { picture.bytes.map(water_for) }
 
 table water_for(symbol: u8) -> Water? {
   '^'  => :rising

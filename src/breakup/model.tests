@@ -57,6 +57,24 @@ pub fn hourly_marks(sent: [ModelReport], points: Size, last_hour: Int) -> List<L
   described
 }
 
+// "1-3" says that the water is rising at point 1, and that there's no word from 2 or 3.
+pub fn notices_at(sent: [ModelReport], points: Size, hour: Int) -> List<Text> {
+  marks = hourly_marks(sent, points, hour)[hour]
+  var described = List<Text>()
+  for point in 0..points {
+    var last = point
+    while last + 1 < points and water_at(sent, last + 1, hour) is none { last += 1 }
+
+    // A mark is described as "1-2", with one digit for each end.
+    is_marked = marks.any(it => Int(it[0] - '0') <= point and point + 1 <= Int(it[2] - '0'))
+    if water_at(sent, point, hour) == :rising and last > point and not is_marked {
+      described.push("{point}-{last}")
+    }
+  }
+
+  described
+}
+
 pub fn water_at(sent: [ModelReport], point: Int, hour: Int) -> Water? {
   for age in 0..12 {
     report = sent.last_where(it => it.point == point and it.hour == hour - age) else continue

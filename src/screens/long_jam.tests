@@ -66,6 +66,7 @@ test "with the water above still rising, a silent village's mark stays for fourt
       expect spring.marks_at(time) == not_ruled_out("Kalskag", "Bethel")
       expect shown(".jam-card :is(dt, .names)")
         == ["Just above", "Kalskag", "Inside", "Tuluksak", "Just below", "Bethel"]
+      expect shown(".silence-notice, .no-marks") == []
     }
 
     tab = open_tab("/?days=1")
@@ -75,6 +76,8 @@ test "with the water above still rising, a silent village's mark stays for fourt
 
     expect spring.marks_at(348h - 1m) == not_ruled_out("Kalskag", "Bethel")
     expect spring.marks_at(348h) == []
+    expect shown(".silence-notice, .no-marks")
+      == ["Water is rising at Kalskag, and there's no word from Bluff, Tuluksak."]
   })
 }
 
