@@ -13,6 +13,9 @@ import ./state { Report, State }
 // Anything older is more likely to be a mistyped date.
 const longest_delay = 168h
 
+// How many reports one person may send for one point in any 24 hours.
+const daily_limit = 150
+
 export query my_points(user: User, db: State) -> List<ListedPoint> {
   points.in_order(db).filter(listed => db.is_assigned(user.id, listed.id))
 }
@@ -32,13 +35,15 @@ export mutation send(edit db: State, edit tx: Tx, report: NewReport) -> Text {
   spec when = report.seen_at else old tx.now
   claim succeeds
     == ((old db).is_assigned(old tx.user_id, report.point_id)
-      and 0s <= old tx.now - when <= 24h * 7)
+      and 0s <= old tx.now - when <= 24h * 7
+      and own_recent_reports(old db, old tx.user_id, report.point_id, old tx.now) < 150)
   claim if succeeds {
     db.reports.row(result) is some(saved)
       and saved.point_id == report.point_id
       and (saved.sighting.ice, saved.sighting.water) == (report.ice, report.water)
       and 0s <= when - saved.sighting.seen_at < 1m
       and saved.note == report.note
+      and (saved.author_id, saved.received_at) == (old tx.user_id, old tx.now)
       and not saved.is_withdrawn
   }
 
@@ -55,6 +60,12 @@ export mutation send(edit db: State, edit tx: Tx, report: NewReport) -> Text {
     fail calls.invalid("That's more than a week ago. Check the day.")
   }
 
+  if count_sent_lately(db, tx.user_id, point_id, tx.now) >= daily_limit {
+    fail calls.invalid(
+      "You've sent {daily_limit} reports for this point in 24 hours. Call a coordinator."
+    )
+  }
+
   id = tx.new_id()
   sighting = Sighting { seen_at: seen_at.round_down(1m), ice, water }
   db.reports.insert(id, Report {
@@ -66,6 +77,23 @@ export mutation send(edit db: State, edit tx: Tx, report: NewReport) -> Text {
   })
 
   id
+}
+
+// Withdrawn reports count, and nobody else's do.
+spec fn own_recent_reports(db: State, user_id: Str, point_id: Str, now: Moment) -> Int {
+  db.reports.entries().count(((_, report)) => {
+    report.author_id == user_id and report.point_id == point_id and now - report.received_at < 24h
+  })
+}
+
+fn count_sent_lately(db: State, user_id: Str, point_id: Str, now: Moment) -> Int {
+  claim result == own_recent_reports(db, user_id, point_id, now)
+
+  db.reports
+    .all_by(it => it.author_point_and_received)
+    .under((user_id, point_id))
+    .after((user_id, point_id, now - 24h))
+    .count()
 }
 
 // A report never changes, so its id says all that the person saw.

@@ -1,5 +1,6 @@
 import calls { Seen }
-import server/scenarios { TestClient, anonymous, kill, start }
+import tasks
+import server/scenarios { TestClient, anonymous, kill, move_clock, start }
 import ./account { joined }
 import ./assignments
 import ./helpers { TestRiver }
@@ -52,6 +53,49 @@ test "a sighting can't be in the future, or over a week old" {
     expect ann.send(river.report("Aniak", :gone, :steady, ago: 169h)) fails e
       and e.message.contains("more than a week")
     _ = ann.send(river.report("Aniak", :gone, :steady, ago: 167h))
+  })
+}
+
+pub const over_the_limit = "You've sent 150 reports for this point in 24 hours. Call a coordinator."
+
+test "one person may send 150 reports for one point in any 24 hours" {
+  set_time_limit(120s)
+  play(() => {
+    river = TestRiver()
+    (ann, _) = river.observer("ann", ["Kalskag", "Tuluksak"])
+    (bo, _) = river.observer("bo", ["Kalskag"])
+    at_kalskag = river.report("Kalskag", :solid, :steady)
+    first = ann.send(at_kalskag)
+    move_clock(1h)
+    for _ in 0..149 { _ = ann.send(at_kalskag) }
+    ann.send(Server.reports.withdraw(first))
+    expect ann.send(at_kalskag) fails e and e.message == over_the_limit
+    expect ann.send(river.report("Kalskag", :solid, :steady, ago: 72h)) fails e
+      and e.message == over_the_limit
+    kill()
+    start([])
+    expect ann.send(at_kalskag) fails e and e.message == over_the_limit
+    _ = ann.send(river.report("Tuluksak", :solid, :steady))
+    _ = bo.send(at_kalskag)
+
+    move_clock(23h - 1m)
+    expect ann.send(at_kalskag) fails e and e.message == over_the_limit
+    move_clock(2m)
+    _ = ann.send(at_kalskag)
+    expect ann.send(at_kalskag) fails e and e.message == over_the_limit
+  })
+}
+
+test "reports that come at once, or were seen days ago, can't pass the limit or use up another's" {
+  set_time_limit(120s)
+  play(() => {
+    river = TestRiver()
+    observers = [river.observer("ann", ["Aniak"]).0, river.observer("bo", ["Aniak"]).0]
+    late = river.report("Aniak", :solid, :steady, ago: 72h)
+    for _ in 0..148 { _ = observers[0].send(late) }
+    replies = tasks.map_index(8, i => (i % 2, observers[i % 2].post_call(late).status()))
+    expect replies.count(it => it == (0, 200)) == 2 and replies.count(it => it == (1, 200)) == 4
+    expect anonymous().send(Server.reports.log(none, Query {})).total == 154
   })
 }
 

@@ -5,6 +5,7 @@ import ../account { sign_in_by_form }
 import ../assignments
 import ../helpers { TestRiver }
 import ../main { play }
+import ../reports { over_the_limit }
 
 with scenarios, test_tabs
 
@@ -197,6 +198,29 @@ test "whatever stops a report, it's saved once, with the time of the first try" 
     expect tab.is_checked("Aniak")
     tab.click("Send report")
     expect times_logged() == ["Mar 1, 2027, 12:00 AM"]
+  })
+}
+
+test "a report that's over the limit stays in the form, with its time, until it can be sent" {
+  set_time_limit(120s)
+  play(() => {
+    river = TestRiver()
+    (ann, _) = river.observer("ann", ["Aniak"])
+    for _ in 0..150 {
+      _ = ann.send(river.report("Aniak", :solid, :steady, ago: 1h))
+    }
+
+    tab = ann.open_tab("/report")
+    fill_in(tab)
+    tab.type("Note", "Over the ramp")
+    tab.click("Send report")
+    expect tab.is_visible(over_the_limit)
+
+    move_clock(24h + 1m)
+    if each(false, true) { tab.reload() } else { wait(1s) }
+    tab.click("Send report")
+    expect logged()[0]
+      == "Mar 1, 2027, 12:00 AM Sent Mar 2, 12:01 AM Aniak Mile 0 Moving Rising Over the ramp"
   })
 }
 
