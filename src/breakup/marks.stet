@@ -110,7 +110,10 @@ fn turning_points(histories: [History], start: Moment, end: Moment) -> List<Mome
     }
   }
 
-  times.filter(at => start - memory <= at <= end).sorted()
+  // Sightings are timed to the minute, so however many there are, this leaves one time a minute.
+  var in_order = times.filter(at => start - memory <= at <= end).sorted()
+  in_order.dedup()
+  in_order
 }
 
 spec fn follows_from(
