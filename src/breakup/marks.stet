@@ -112,6 +112,7 @@ fn turning_points(histories: [History], start: Moment, end: Moment) -> List<Mome
 
   // Sightings are timed to the minute, so however many there are, this leaves one time a minute.
   var in_order = times.filter(at => start - memory <= at <= end).sorted()
+  prove are_turning_points(histories, start, end, in_order)
   in_order.dedup()
   in_order
 }
@@ -146,18 +147,36 @@ fn reconsider(earlier: [Suspicion], waters: [Water?], at: Moment) -> List<Suspic
   claim has_confirmed_first(result)
 
   var suspicions = possible_jams(waters).map(bracket => Suspicion { bracket })
-  for previous in earlier {
-    since = previous.unconfirmed_since else at
-    if at - since >= memory { continue }
-    for bracket in not_ruled_out(previous.bracket, waters) {
-      is_watched = waters[bracket.upper] is not none or waters[bracket.lower] is not none
-      unwatched_since = if is_watched { none } else { some(previous.unwatched_since else at) }
-      if at - (unwatched_since else at) >= unwatched_limit { continue }
-      suspicions.push(Suspicion { bracket, unconfirmed_since: since, unwatched_since })
-    }
+  for previous in earlier { suspicions += what_is_left(previous, waters, at) }
+  suspicions
+}
+
+fn what_is_left(previous: Suspicion, waters: [Water?], at: Moment) -> List<Suspicion> {
+  claim every later: Suspicion {
+    result.has(later) == (continues(waters, previous, later, at) and has_time_left(later, at))
   }
 
-  suspicions
+  claim if is_uncontradicted(waters, previous.bracket) and has_time_left(previous, at) {
+    suggests_jam(waters, previous.bracket)
+      or any kept in result { kept.bracket == previous.bracket }
+  }
+
+  not_ruled_out(previous.bracket, waters)
+    .map(bracket => previous.continued_as(bracket, waters, at))
+    .filter(left => not left.has_run_out(at))
+}
+
+fn Suspicion.continued_as(self, bracket: Bracket, waters: [Water?], at: Moment) -> Suspicion {
+  is_watched = waters[bracket.upper] is not none or waters[bracket.lower] is not none
+  Suspicion {
+    bracket,
+    unconfirmed_since: @unconfirmed_since else at,
+    unwatched_since: if is_watched { none } else { some(@unwatched_since else at) },
+  }
+}
+
+fn Suspicion.has_run_out(self, at: Moment) -> Bool {
+  at - (@unconfirmed_since else at) >= memory or at - (@unwatched_since else at) >= unwatched_limit
 }
 
 // The further jams that would be marked if the bracket's silent ends still saw what they last saw.

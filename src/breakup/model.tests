@@ -32,9 +32,11 @@ pub fn LongJam.reports(self) -> List<ModelReport> {
   apart = [11, 12, 40, 83, 84, 85][@pace % 6]
   [above, below]
     + List.filled_by(400 / apart, turn => ModelReport { ..watcher, hour: (turn + 1) * apart })
-    + @others.map(
-      ((point, time, water)) => ModelReport { point: point % 5, hour: 2 * Int(time), water }
-    )
+    + @others.map(((point, time, water)) => ModelReport {
+      point: point % 5,
+      hour: 2 * Int(time),
+      water,
+    })
 }
 
 pub fn by_point(sent: [ModelReport]) -> List<List<Sighting>> {

@@ -24,9 +24,19 @@ pub spec fn are_notices_for(waters: [Water?], marks: [Mark], notices: [Notice]) 
 
 pub fn notices_for(waters: [Water?], marks: [Mark]) -> List<Notice> {
   claim are_notices_for(waters, marks, result)
+  claim every below in 1..waters.size {
+    if waters[below - 1] == :rising and waters[below] is none {
+      (any mark in marks { mark.bracket.upper < below <= mark.bracket.lower })
+        or any notice in result { notice.rising == below - 1 }
+    }
+  }
 
   var found = List<Notice>()
   for rising, water in waters {
+    invariant every notice: Notice {
+      found.has(notice) == (notice.rising < rising and is_due(waters, marks, notice))
+    }
+
     if water != :rising { continue }
     if marks.any(mark => mark.bracket.upper <= rising < mark.bracket.lower) { continue }
     last_silent = (next_reporting(waters, rising) else waters.size) - 1

@@ -1,9 +1,12 @@
-// Why `replay` can skip from one turning point to the next, and begin only three days back.
+// Why `replay` can skip from one turning point to the next, and begin only fourteen days back.
 part of marks
 
 spec fn has_turns_of(times: [Moment], sightings: [Sighting]) -> Bool {
   every it in sightings {
-    times.has(it.seen_at) and times.has(it.seen_at + 12h) and times.has(it.seen_at + 84h)
+    times.has(it.seen_at)
+      and times.has(it.seen_at + 12h)
+      and times.has(it.seen_at + 84h)
+      and times.has(it.seen_at + 348h)
   }
 }
 
@@ -77,45 +80,52 @@ proof fn sighting_holds(seen: History, at: Moment) {
 
 proof fn falls_silent(seen: History, at: Moment) {
   require seen.current(at - 1us) is not none and seen.current(at) is none
-  claim any sighting in seen.sightings { at + 72h == sighting.seen_at + 84h }
+  claim any sighting in seen.sightings {
+    at + 72h == sighting.seen_at + 84h and at + 336h == sighting.seen_at + 348h
+  }
 }
 
-// A doubt begins as a sighting gets too old, so it runs out at a turning point.
-proof fn runs_out_at_a_turning_point(
+spec fn has_limits_at_turning_points(
   histories: [History],
   suspicion: Suspicion,
-  since: Moment,
   at: Moment,
-) {
-  require stands(histories, suspicion, at) and suspicion.unconfirmed_since == since
-  decreases at.micros() + (1 << 59)
-  claim since - 1us < since <= at and is_turning_point(histories, since + 72h)
-
-  waters = waters_at(histories, at)
-  prove every previous: Suspicion {
-    if stands(histories, previous, at - 1us)
-        and since == (previous.unconfirmed_since else at)
-        and carries_over(waters, previous.bracket, suspicion.bracket) {
+) -> Bool {
+  (if suspicion.unconfirmed_since is some(since) {
+    since - 1us < since <= at and is_turning_point(histories, since + 336h)
+  })
+    and if suspicion.unwatched_since is some(since) {
       since - 1us < since <= at and is_turning_point(histories, since + 72h)
     }
-  } by {
-    if previous.unconfirmed_since is not none {
-      runs_out_at_a_turning_point(histories, previous, since, at - 1us)
-    } else if waters[suspicion.bracket.upper] is none {
-      falls_silent(histories[suspicion.bracket.upper], at)
-    } else {
-      falls_silent(histories[suspicion.bracket.lower], at)
+}
+
+// The fourteen days and the three each begin as a sighting gets too old, so they end at turning
+// points.
+proof fn runs_out_at_turning_points(histories: [History], suspicion: Suspicion, at: Moment) {
+  require stands(histories, suspicion, at)
+  decreases at.micros() + (1 << 59)
+  claim has_limits_at_turning_points(histories, suspicion, at)
+
+  if suspicion.unconfirmed_since is none { return }
+  (before, waters) = (waters_at(histories, at - 1us), waters_at(histories, at))
+  prove every previous: Suspicion {
+    if stands(histories, previous, at - 1us) and continues(waters, previous, suspicion, at) {
+      has_limits_at_turning_points(histories, suspicion, at)
     }
+  } by {
+    runs_out_at_turning_points(histories, previous, at - 1us)
+    (upper, lower) = (suspicion.bracket.upper, suspicion.bracket.lower)
+    if before[upper] is not none and waters[upper] is none { falls_silent(histories[upper], at) }
+    if before[lower] is not none and waters[lower] is none { falls_silent(histories[lower], at) }
   }
 }
 
 // Looking at the same waters again changes nothing.
-proof fn is_settled(histories: [History], at: Moment) {
+proof fn is_settled(histories: [History], at: Moment, again: Moment) {
   claim every previous: Suspicion {
-    every bracket: Bracket {
+    every later: Suspicion {
       if stands(histories, previous, at) {
-        carries_over(waters_at(histories, at), previous.bracket, bracket)
-          == (previous.unconfirmed_since is not none and bracket == previous.bracket)
+        continues(waters_at(histories, at), previous, later, again)
+          == (previous.unconfirmed_since is not none and later == previous)
       }
     }
   }
@@ -126,9 +136,10 @@ proof fn holds_for_an_instant(histories: [History], suspicion: Suspicion, at: Mo
   claim stands(histories, suspicion, at) == stands(histories, suspicion, at - 1us)
 
   waters_hold(histories, at)
-  is_settled(histories, at - 1us)
-  if suspicion.unconfirmed_since is some(since) and stands(histories, suspicion, at - 1us) {
-    runs_out_at_a_turning_point(histories, suspicion, since, at - 1us)
+  is_settled(histories, at - 1us, at)
+  if stands(histories, suspicion, at - 1us) {
+    runs_out_at_turning_points(histories, suspicion, at - 1us)
+    prove has_time_left(suspicion, at)
   }
 }
 
@@ -175,13 +186,13 @@ proof fn keeps_up(
       since <= at
     }
   } by {
-    runs_out_at_a_turning_point(histories, suspicion, suspicion.unconfirmed_since else at, at)
+    runs_out_at_turning_points(histories, suspicion, at)
   }
 
   if done == 0 {
     prove at == start - memory
   } else if times[done - 1] == at {
-    is_settled(histories, at)
+    is_settled(histories, at, at)
   } else {
     holds_between_turning_points(histories, times[done - 1], at - 1us)
   }
@@ -202,9 +213,7 @@ proof fn are_those_that_stand(
   prove every suspicion: Suspicion {
     if stands(histories, suspicion, at) { suspicions.has(suspicion) }
   } by {
-    if suspicion.unconfirmed_since is some(since) {
-      runs_out_at_a_turning_point(histories, suspicion, since, at)
-    }
+    runs_out_at_turning_points(histories, suspicion, at)
   }
 
   prove every mark in marks {
