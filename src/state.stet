@@ -36,7 +36,7 @@ pub data ReportIndexes {
   point: store.Index<Text>,
   seen: store.Index<Moment>,
   point_and_seen: store.Index<(Text, Moment)>,
-  author_point_and_received: store.Index<(Text, Text, Moment)>,
+  author_and_point: store.Index<(Text, Text)>,
 }
 
 pub ReportIndexes is store.Indexes<Text, Report> {
@@ -44,7 +44,7 @@ pub ReportIndexes is store.Indexes<Text, Report> {
     @point.add(report.point_id)
     @seen.add(report.sighting.seen_at)
     @point_and_seen.add((report.point_id, report.sighting.seen_at))
-    @author_point_and_received.add((report.author_id, report.point_id, report.received_at))
+    @author_and_point.add((report.author_id, report.point_id))
   }
 }
 
