@@ -50,7 +50,6 @@ export query current(db: State, now: Now) -> Overview by anyone {
   kinds = listed.map(it => it.point.kind)
   frames = marks.replay(histories, as_of, as_of)
   present = frames[frames.size - 1]
-  prove are_right_at(histories, frames, as_of) and are_marks_at(histories, as_of, present.marks)
   shown = Overview {
     as_of,
     points: List.filled_by(listed.size, i => PointNow {

@@ -10,6 +10,8 @@ import ./points
 import ./roles { Role }
 import ./state { Report, State }
 
+part proofs/reports
+
 // Anything older is more likely to be a mistyped date.
 const longest_delay = 168h
 
@@ -91,18 +93,9 @@ fn count_sent_lately(db: State, user_id: Str, point_id: Str, now: Moment) -> Int
 
   own = db.reports.all_with_key(it => it.author_and_point, (user_id, point_id)).to_list()
   recent = own.filter(((_, report)) => now - report.received_at < 24h)
-  spec all = db.reports.entries().filter(((_, report)) => {
-    report.author_id == user_id and report.point_id == point_id and now - report.received_at < 24h
-  })
-
   prove own.all_distinct(it => it.0)
   prove every row in own { row.1.author_id == user_id and row.1.point_id == point_id }
-  prove every row in recent { all.has(row) }
-  prove every row in all { own.has(row) }
-  prove recent.all_distinct(it => it)
-  prove all.all_distinct(it => it)
-  proof pigeonhole(recent, it => it, all)
-  proof pigeonhole(all, it => it, recent)
+  proof counts_each_once(db, user_id, point_id, now, own, recent)
   recent.size
 }
 

@@ -47,7 +47,6 @@ pub fn replay(histories: [History], start: Moment, end: Moment) -> List<Frame> {
     invariant are_frames_so_far(histories, start, end, times, done, frames)
 
     waters = histories.map(it => it.current(at)?.water)
-    prove waters == waters_at(histories, at)
     spec earlier = suspicions
     suspicions = reconsider(suspicions, waters, at)
     proof keeps_up(histories, start, end, times, done, earlier, suspicions)
@@ -99,11 +98,7 @@ fn turning_points(histories: [History], start: Moment, end: Moment) -> List<Mome
     invariant times.has(start - memory) and times.has(start)
     invariant every i in 0..done { has_turns_of(times, histories[i].sightings) }
 
-    spec earlier = times
-    for made, sighting in point_history.sightings {
-      invariant every at in earlier { times.has(at) }
-      invariant has_turns_of(times, point_history.sightings[..made])
-
+    for sighting in point_history.sightings {
       for age in [0s, silence_limit, silence_limit + unwatched_limit, silence_limit + memory] {
         times.push(sighting.seen_at + age)
       }

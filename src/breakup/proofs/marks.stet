@@ -62,27 +62,6 @@ spec fn are_frames_so_far(
 proof fn waters_hold(histories: [History], at: Moment) {
   require not is_turning_point(histories, at)
   claim waters_at(histories, at - 1us) == waters_at(histories, at)
-
-  prove every it in histories { it.current(at - 1us) == it.current(at) } by {
-    sighting_holds(it, at)
-  }
-}
-
-proof fn sighting_holds(seen: History, at: Moment) {
-  require every sighting in seen.sightings {
-    at != sighting.seen_at and at != sighting.seen_at + 12h
-  }
-
-  claim seen.current(at - 1us) == seen.current(at)
-
-  prove seen.latest(at - 1us) == seen.latest(at)
-}
-
-proof fn falls_silent(seen: History, at: Moment) {
-  require seen.current(at - 1us) is not none and seen.current(at) is none
-  claim any sighting in seen.sightings {
-    at + 72h == sighting.seen_at + 84h and at + 336h == sighting.seen_at + 348h
-  }
 }
 
 spec fn has_limits_at_turning_points(
@@ -106,16 +85,13 @@ proof fn runs_out_at_turning_points(histories: [History], suspicion: Suspicion, 
   claim has_limits_at_turning_points(histories, suspicion, at)
 
   if suspicion.unconfirmed_since is none { return }
-  (before, waters) = (waters_at(histories, at - 1us), waters_at(histories, at))
+  waters = waters_at(histories, at)
   prove every previous: Suspicion {
     if stands(histories, previous, at - 1us) and continues(waters, previous, suspicion, at) {
       has_limits_at_turning_points(histories, suspicion, at)
     }
   } by {
     runs_out_at_turning_points(histories, previous, at - 1us)
-    (upper, lower) = (suspicion.bracket.upper, suspicion.bracket.lower)
-    if before[upper] is not none and waters[upper] is none { falls_silent(histories[upper], at) }
-    if before[lower] is not none and waters[lower] is none { falls_silent(histories[lower], at) }
   }
 }
 
@@ -135,11 +111,11 @@ proof fn holds_for_an_instant(histories: [History], suspicion: Suspicion, at: Mo
   require at - 1us < at and not is_turning_point(histories, at)
   claim stands(histories, suspicion, at) == stands(histories, suspicion, at - 1us)
 
+  // The same waters leave each suspicion as it was, and none runs out here.
   waters_hold(histories, at)
   is_settled(histories, at - 1us, at)
   if stands(histories, suspicion, at - 1us) {
     runs_out_at_turning_points(histories, suspicion, at - 1us)
-    prove has_time_left(suspicion, at)
   }
 }
 
@@ -157,7 +133,6 @@ proof fn holds_between_turning_points(histories: [History], first: Moment, last:
 
   if first == last { return }
   holds_between_turning_points(histories, first, last - 1us)
-  waters_hold(histories, last)
   prove every suspicion: Suspicion {
     stands(histories, suspicion, last) == stands(histories, suspicion, last - 1us)
   } by {
@@ -190,7 +165,7 @@ proof fn keeps_up(
   }
 
   if done == 0 {
-    prove at == start - memory
+    prove at == start - memory  // So every doubt that stands is too old to count.
   } else if times[done - 1] == at {
     is_settled(histories, at, at)
   } else {

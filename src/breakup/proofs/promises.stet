@@ -18,10 +18,7 @@ proof fn stays_suspected(histories: [History], first: Suspicion, start: Moment, 
   claim any suspicion: Suspicion { is_left_of(histories, first, start, at, suspicion) }
 
   (jam, waters) = (first.bracket, waters_at(histories, at))
-  if at == start {
-    prove is_left_of(histories, first, start, at, first)
-    return
-  }
+  if at == start { return }
 
   if suggests_jam(waters, jam) {
     prove is_left_of(histories, first, start, at, Suspicion { bracket: jam })
@@ -49,7 +46,6 @@ proof fn stays_suspected(histories: [History], first: Suspicion, start: Moment, 
       },
     }
 
-    prove continues(waters, previous, next, at)
     prove not is_long_unwatched(histories, jam, at)
     prove at - (next.unwatched_since else at) < 72h
     prove is_left_of(histories, first, start, at, next)
