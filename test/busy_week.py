@@ -1,15 +1,16 @@
 #!/usr/bin/env python3
-# Gives the built server a far busier week than a real river has, and checks that a visitor's first
-# screen is still right, and quick.
+# Gives the built server a far busier week than a real river has, with as many reports as one person
+# may send at once, and checks that a visitor's first screen is still right, and quick.
 import json
 import os
 import subprocess
 import time
+import urllib.error
 import urllib.request
 from datetime import datetime, timedelta, timezone
 
 POINTS = 60
-HOURS_AGO = range(1, 167, 2)
+HOURS_AGO = [*range(1, 135), *range(135, 167, 2)]  # 150 of them
 
 url = os.environ["URL"]
 browser = urllib.request.build_opener(urllib.request.HTTPCookieProcessor())
@@ -44,6 +45,16 @@ def report_a_week():
                 "water": ["steady", "rising", "falling"][(number + hours) % 3],
                 "seen_at": (now - timedelta(hours=hours, minutes=number)).isoformat(),
             })
+        check_next_is_refused(point_id)
+
+
+def check_next_is_refused(point_id):
+    try:
+        call("reports/send", report={"point_id": point_id, "ice": "moving", "water": "steady"})
+    except urllib.error.HTTPError as error:
+        assert json.load(error)["message"].startswith("You've sent 150 reports")
+    else:
+        raise SystemExit("a report over the limit was taken")
 
 
 def check_first_screen():
