@@ -6,8 +6,8 @@ None.
 ## Rules that must always hold
 Who may see and do what:
 - **A visitor** needs no account, and sees the points, the reports, the diagram and every possible jam. They change nothing, and never see a person's name, email address or phone number.
-- **An observer** is anyone who has joined. They see what a visitor sees, and which points and reports are their own. They report only for the points that they're assigned to, and only in their own name.
-- **A coordinator** names the river, lists its points, invites and assigns observers, and may withdraw any report. They see who made each report, and how to reach them. To report, they have to be assigned like anyone else.
+- **An observer** is anyone who has joined. They see what a visitor sees, and which points and reports are their own. They report only for the points that they're assigned to, and only in their own name. Anyone who is signed in may follow a settlement.
+- **A coordinator** names the river, lists its points, invites and assigns observers, and may withdraw any report. They see who made each report, who follows each settlement that a mark names, and how to reach them. To report, they have to be assigned like anyone else.
 - **An admin** is a coordinator who also gives out roles.
 
 Points and reports:
@@ -31,6 +31,12 @@ What's shown:
 - A screen that shows the river's present state alerts when that state is five minutes old, whatever else still gets through.
 - No stretch is ever labeled safe.
 
+Following and mail:
+- Nobody follows by default, and nobody chooses for anyone else. Only settlements are followed.
+- While mail can be sent, followers are told of any change in their settlement's marks that lasts twelve minutes.
+- Nobody is mailed about a settlement that they don't follow, and only they and the coordinators can learn what they follow. Disabled people get no such mail.
+- No mail reads as an all-clear. It quotes no note, and names no person.
+
 ## Other rules
 - A server watches one river. Its miles count downstream, from anywhere that the coordinator likes.
 - Every time is shown and entered in Alaska time, whatever the device's zone.
@@ -53,4 +59,17 @@ What's shown:
 - The diagram's miles are to scale, except that close points are spread out so that their names can be read. Its front joins the times at which each point's ice was first seen to let go. Those are the same on every diagram, so a point whose ice first let go before the diagram begins is left off the front.
 - Ice lets go when it's seen moving or gone after being solid, or moving with no sighting in the thirty days before.
 - Thirty days separate breakups. Ice that lets go again sooner at a point, as after a jam, is still in the same one.
-- The present state is on the river's screen, on each point's, and in People's list of silent points. The diagram counts too, while it runs "to now". Every other screen alerts after five minutes with no news from the server. Only one such alert shows at a time, and time that the device spent asleep counts.
+- The present state is on the river's screen, on each point's, and in People's lists of silent points and of whom to phone. The diagram counts too, while it runs "to now". Every other screen alerts after five minutes with no news from the server. Only one such alert shows at a time, and time that the device spent asleep counts.
+
+Following and mail:
+- A settlement's screen has "Follow" or "Stop following", or asks a visitor to sign in. The account screen lists what its owner follows. Without mail settings, following is refused, but stopping isn't.
+- Follows survive a renaming or a move. They end, with no mail, when the point is removed or becomes a lookout. Following again starts afresh, apart from the ten minutes below.
+- A disabled person's follows stay. Once they're enabled, they're mailed if the marks differ from their last mail's.
+- A follower is mailed whenever the present marks that name their settlement differ from those in their last mail about it, which before any mail is no marks. Marks differ by label, end points or the settlement's side, and not by names, times or order. Any cause counts, and notices send nothing.
+- A mail is due at once, or ten minutes after the relay took that person's last about that settlement, if that's later. It goes within two minutes of being due, with the marks as they are then. If they're back to what the last mail said, nothing goes. A last mail that's in the future, because the server's clock was set back, delays nothing.
+- A mail that fails is tried again at least every ten minutes, for as long as it's due, and holds up nobody else's. A restart loses and repeats nothing.
+- Where it's unclear whether a mail went, another goes with the present marks, even if they're back to what the one before it said. The unclear one doesn't start the ten minutes.
+- A mail is for one person and one settlement. Its subject is "Possible jam near X" if any of its marks is a possible jam, and otherwise "Jam not ruled out near X". Each mark has a paragraph, in downstream order, with the page's words for that side. With no marks left, the subject is "Keep watching the river at X".
+- Every mail ends with the time that it describes, a link to the settlement's screen, how to stop following, and the words at the foot of the page.
+- During a practice, the subject begins "PRACTICE: ", and the mail begins with the banner's two sentences. Ending the practice erases its follows and unsent mail, and sends nothing.
+- People lists every settlement that a mark names, in downstream order, with its followers who aren't disabled, or else "Nobody follows it". A follower is "Mailed" once the relay has taken a mail with the present marks, and "Waiting" until then, or while it's unclear whether a later one went.
