@@ -1,11 +1,11 @@
 // The drawing of distance against time. The river runs down the page, and time runs across it.
 import ../../share/sightings { Sighting }
+import ../../share/wording { mark_label }
 import ../../src/timeline { Episode, Lane, Timeline }
 import ./alaska_time
 import ./diagram_scale { TimeScale, lane_heights, top_margin }
 import ./place { miles_text }
 import ./readings { WaterMark }
-import ./warnings { mark_label }
 
 pub view Diagram(shown: Timeline) {
   live scale = TimeScale { start: shown.start, end: shown.end }

@@ -3,12 +3,12 @@ import icons { Icon }
 import time
 import widgets/tooltips
 import ../../share/sightings { Ice, Water }
+import ../../share/wording { mark_label }
 import ../../src/timeline { Days, Timeline }
 import ./alaska_time
 import ./diagram { Diagram }
 import ./out_of_date { ShowsRiver }
 import ./readings { IceReading, UnknownReading, WaterReading }
-import ./warnings { mark_label }
 
 const day_choices: List<Days> = [1, 3, 7, 14]
 

@@ -4,6 +4,7 @@ import icons { Icon }
 import router
 import widgets/dialog
 import widgets/toasts
+import ../../share/wording { fine_print }
 import ../../src/account { Profile }
 import ../../src/practice
 import ../../src/river
@@ -30,9 +31,7 @@ pub view Layout(children: view()) {
       <OutOfDateAlert server_time={@server_time}/>
       <drafts.UnsavedDrafts/>
       children()
-      <footer class="muted fine-print">
-        "These are people's own sightings, and not a forecast. The National Weather Service issues official flood warnings. In an emergency, call 911."
-      </footer>
+      <footer class="muted fine-print">{fine_print}</footer>
     </main>
   </div>
   <dialog.ConfirmDialog/>

@@ -1,6 +1,7 @@
 // The river as it looks from one point, for the people who live there to bookmark.
 import extra/data_table { Query }
 import ../../share/places { Mile }
+import ../../share/wording { mark_label }
 import ../../src/overview { Overview, PointNow, Warning }
 import ../../src/reports
 import ./conditions { LastSeen, Readings }
@@ -8,7 +9,7 @@ import ./layout { Layout }
 import ./out_of_date { ShowsRiver }
 import ./place { miles_text }
 import ./report_log { ReportLog }
-import ./warnings { Warnings, mark_label }
+import ./warnings { Warnings }
 
 view PlaceScreen(id: Text, edit page: Int = 1, edit page_size: Int = 25) at "/at/{id}" in Layout {
   live now = await Server.overview.current()

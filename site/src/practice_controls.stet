@@ -1,5 +1,6 @@
 // Starting and ending a practice, and the reminder that one is on.
 import widgets/dialog
+import ../../share/wording { practice_detail, practice_title }
 import ../../src/practice
 
 pub view PracticeOffer() {
@@ -26,10 +27,7 @@ pub view PracticeBanner(may_end: Bool) {
   }
 
   <div class="row practice">
-    <p>
-      <strong>"This is a practice."</strong>
-      " The reports are made up, and say nothing about the real river."
-    </p>
+    <p><strong>{practice_title}</strong>" {practice_detail}"</p>
     if may_end {
       <button class="small end" on.click={end()}>"End the practice"</button>
     }

@@ -1,13 +1,10 @@
 // The stretches where a jam may be, the settlements near each, and the notices beneath them.
 import icons { Icon }
+import ../../share/wording { Side, mark_label }
 import ../../src/breakup/notices { Notice }
 import ../../src/overview { Overview, PointNow, Warning }
 import ./alaska_time
 import ./place { miles_text }
-
-pub fn mark_label(is_confirmed: Bool) -> Text {
-  if is_confirmed { "Possible jam" } else { "Jam not ruled out" }
-}
 
 pub view Warnings(now: Overview) {
   live reporting = now.points.count(row => row.condition is :reporting(_))
@@ -58,27 +55,19 @@ view NearbySettlements(warning: Warning, points: [PointNow]) {
   live names = points.map(it => Text(it.point.name))
 
   <dl class="settlements">
-    <Side label="Just above" names={@near.above.map(i => @names[i])} risk="Water may back up."/>
+    <SettlementsOn side={:above} names={@near.above.map(i => @names[i])}/>
     if not @near.inside.is_empty() {
-      <Side
-        label="Inside"
-        names={@near.inside.map(i => @names[i]).join(", ")}
-        risk="The jam may be on either side."
-      />
+      <SettlementsOn side={:inside} names={@near.inside.map(i => @names[i]).join(", ")}/>
     }
-    <Side
-      label="Just below"
-      names={@near.below.map(i => @names[i])}
-      risk="A surge may come if it lets go."
-    />
+    <SettlementsOn side={:below} names={@near.below.map(i => @names[i])}/>
   </dl>
 }
 
-view Side(label: Str, names: Text?, risk: Str) {
+view SettlementsOn(side: Side, names: Text?) {
   <div>
-    <dt>{label}</dt>
+    <dt>{side.label}</dt>
     <dd class="names">{names else "No settlement listed"}</dd>
-    if names is not none { <dd><small class="muted">{risk}</small></dd> }
+    if names is not none { <dd><small class="muted">{side.risk}</small></dd> }
   </div>
 }
 
