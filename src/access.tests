@@ -6,6 +6,7 @@ import server/two_worlds
 import ../share/places { Mile, Point }
 import ./account { joined, signed_in }
 import ./assignments
+import ./follows
 import ./helpers { TestRiver }
 import ./main { play }
 import ./people { id_of, invited }
@@ -28,6 +29,8 @@ test "each route keeps users apart" with scenarios {
     :shared("/_calls/river/name"),
     :shared("/_calls/river/time"),
     :shared("/_calls/timeline/ending"),
+    // Any settlement is anyone's to follow.
+    :shared_input("POST /_calls/follows/start", "point_id"),
   ])
 }
 
@@ -73,6 +76,22 @@ test "only coordinators can tell what an observer's phone number is" with scenar
       outsiders: [bo, anonymous()],
       () => ann.post_call(Server.phones.set_mine(Edit.of("", "555-0101"))),
       () => ann.post_call(Server.phones.set_mine(Edit.of("", "555-0202"))),
+    )
+  })
+}
+
+test "no observer or visitor can tell that someone else follows a settlement" with scenarios {
+  set_time_limit(5m)
+  two_worlds.run(play, worlds => {
+    (river, bo) = (TestRiver(), outsider())
+    (ann, _) = river.observer("ann", ["Kalskag", "Tuluksak"])
+    _ = ann.send(river.report("Kalskag", :solid, :rising))
+    _ = ann.send(river.report("Tuluksak", :solid, :falling))
+    bo.send(Server.follows.start(river.id("Kalskag")))
+    _ = worlds.secretly(
+      owner: ann,
+      outsiders: [bo, anonymous()],
+      () => ann.post_call(Server.follows.start(river.id("Kalskag"))),
     )
   })
 }
@@ -134,6 +153,8 @@ fn set_up_users(name: Str) -> Customer {
     admin.send(Server.assignments.add(point_id, id))
     _ = client.send(Server.reports.send(NewReport { point_id, ice: :solid, water: :steady }))
   }
+
+  user.send(Server.follows.start(point_id))
 
   // This only works once, so it comes last, when the others can try it first.
   _ = admin.send(Server.points.add(Point { name: "Bluff {turn}", mile: Mile.units(100 + turn) }))

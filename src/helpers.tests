@@ -1,7 +1,7 @@
 // What the scenes share.
-import calls { ExportCall }
+import calls { Edit, ExportCall }
 import server/scenarios { TestClient }
-import ../share/places { Point }
+import ../share/places { ListedPoint, Point }
 import ../share/sightings { Ice, Water }
 import ./assignments
 import ./people { invited }
@@ -29,6 +29,16 @@ pub fn TestRiver.new() -> TestRiver {
 }
 
 pub fn TestRiver.id(self, name: Str) -> Text { @ids.get(name) else panic("there's no such point") }
+
+// The point that began with this name, as it is now.
+pub fn TestRiver.listed(self, name: Str) -> ListedPoint {
+  found = @cora.send(Server.assignments.list()).first_where(it => it.id == @id(name)) else never
+  ListedPoint { id: found.id, point: found.point }
+}
+
+pub fn TestRiver.change(self, name: Str, point: Point) {
+  _ = @cora.send(Server.points.update(@id(name), Edit.of(@listed(name).point, point)))
+}
 
 // Returns a new observer who is assigned to these points, and their account's id.
 pub fn TestRiver.observer(self, name: Str, point_names: [Str]) -> (TestClient, Text) {

@@ -43,6 +43,7 @@ export mutation update(_: Staff, edit db: State, id: Text, change: Edit<Point>) 
   saved.point = change.over(saved.point)
   check_distinct(db, id, saved.point)
   db.points.put(id, saved)
+  if saved.point.kind is not :settlement { end_follows(edit db, id) }
   saved.point
 }
 
@@ -54,7 +55,10 @@ export mutation remove(_: Staff, edit db: State, seen: Seen<ListedPoint>) {
   }
 
   db.points.remove(id)
+  end_follows(edit db, id)
 }
+
+fn end_follows(edit db: State, id: Str) { _ = db.follows.remove_range(:under(id)) }
 
 fn check_distinct(db: State, id: Str, point: Point) {
   for other in in_order(db) {

@@ -35,4 +35,5 @@ export mutation end(_: Staff, edit db: State) {
   db.is_practice = false
   db.reports.clear()
   db.points.clear()
+  db.follows.clear()
 }

@@ -4,6 +4,7 @@ import server/http
 import ./account
 import ./account_mail
 import ./assignments
+import ./follows
 import ./overview
 import ./people
 import ./phones
@@ -26,6 +27,7 @@ pub fn config() -> http.Config {
 pub fn add(edit router: backend.Router) {
   account.add_routes(edit router)
   assignments.add_routes(edit router)
+  follows.add_routes(edit router)
   overview.add_routes(edit router)
   people.add_routes(edit router)
   phones.add_routes(edit router)

@@ -48,6 +48,8 @@ pub ReportIndexes is store.Indexes<Text, Report> {
   }
 }
 
+pub data Follow {}
+
 pub type State {
   pub river_name: PlaceName = "The river",
   pub is_practice: Bool = false,
@@ -55,6 +57,7 @@ pub type State {
   pub phones: store.Table<Text, Private<Phone>> = store.Table(),  // by user id
   pub points: store.Table<Text, SavedPoint, store.InMemory, PointIndexes> = store.Table(),
   pub reports: store.Table<Text, Report, store.InMemory, ReportIndexes> = store.Table(),
+  pub follows: store.Table<(Text, Text), Follow> = store.Table(),  // by point id and user id
 }
 
 pub State is store.Tables
@@ -80,7 +83,7 @@ pub State is saved_state.Stored {
   // This runs after every change, whichever mutation, job or sign-up made it. If a rule is broken,
   // nothing is saved. To add a rule, copy one of these, and test it in state.tests.
   fn rules(before: State, after: State, edit tx: saved_state.Tx) {
-    State { river_name, is_practice, names, phones, points, reports } = after
+    State { river_name, is_practice, names, phones, points, reports, follows } = after
     is_coordinator = tx.role >= Role.coordinator.rank()
 
     only_own_name = names.all_changes(before.names, (member_id, _, _) => member_id == tx.user_id)
@@ -143,10 +146,18 @@ pub State is saved_state.Stored {
       only_own or is_coordinator,
     )
     proved require kept_own
+
+    own_choice = follows.all_changes(before.follows, ((point_id, user_id), old_row, new_row) => {
+      user_id == tx.user_id
+        or if new_row is none { not after.is_settlement(point_id) } else { old_row is not none }
+    })
+
+    kept_choice = tx.keeps_rule("nobody follows or stops for anyone else", own_choice)
+    proved require kept_choice
   }
 
   fn invariants(before: State, after: State, edit checks: saved_state.Checks) {
-    State { points, reports, .. } = after
+    State { points, reports, follows, .. } = after
     has_point =
       reports.all_new_values(before.reports, report => report.point_id, id => points.has(id))
     none_left = points.all_changes(
@@ -155,6 +166,18 @@ pub State is saved_state.Stored {
     )
     kept_points = checks.keeps_rule("every report's point is listed", has_point and none_left)
     proved require kept_points
+
+    of_settlements = follows.all_changes(
+      before.follows,
+      ((point_id, _), _, new_row) => new_row is none or after.is_settlement(point_id),
+    )
+    none_outlast = points.all_changes(
+      before.points,
+      (id, _, _) => after.is_settlement(id) or follows.count_under(id) == 0,
+    )
+    kept_follows =
+      checks.keeps_rule("only settlements are followed", of_settlements and none_outlast)
+    proved require kept_follows
   }
 }
 
@@ -165,4 +188,8 @@ pub fn State.is_assigned(self, user_id: Str, point_id: Str) -> Bool {
 
   saved = @points.get(point_id) else return false
   saved.observer_ids.has(user_id)
+}
+
+pub fn State.is_settlement(self, point_id: Str) -> Bool {
+  @points.get(point_id)?.point.kind == :settlement
 }

@@ -2,6 +2,7 @@
 // would notice if a rule were weakened or removed.
 
 // Ann and Bo watch Aniak. Ann has reported there, and also at Bethel before she was taken off it.
+// Bo follows Aniak.
 fn sample_state() -> State {
   var sample = State {}
   aniak = Point { name: "Aniak", mile: 10 }
@@ -9,6 +10,7 @@ fn sample_state() -> State {
   sample.points.insert("bethel", SavedPoint { point: Point { name: "Bethel", mile: 20 } })
   sample.reports.insert("1", report_by("ann", "aniak"))
   sample.reports.insert("2", report_by("ann", "bethel"))
+  sample.follows.insert(("aniak", "bo"), Follow {})
   sample
 }
 
@@ -98,4 +100,19 @@ test "only its owner sets a phone number" {
   expect broken_by("ann", db => db.phones.put("ann", Private("ann", Phone("555")))) is none
   expect broken_by("cora", db => db.phones.put("ann", Private("cora", Phone("555")))) == rule
   expect broken_by("ann", db => db.phones.put("ann", Private("bo", Phone("555")))) == rule
+}
+
+test "nobody follows or stops for anyone else" {
+  (other, rule) = (each("ann", "cora", ""), "nobody follows or stops for anyone else")
+  expect broken_by("bo", db => db.follows.put(("bethel", "bo"), Follow {})) is none
+  expect broken_by("bo", db => db.follows.remove(("aniak", "bo"))) is none
+  expect broken_by(other, db => db.follows.put(("bethel", "bo"), Follow {})) == rule
+  expect broken_by(other, db => db.follows.remove(("aniak", "bo"))) == rule
+}
+
+test "only settlements are followed" {
+  rule = "only settlements are followed"
+  lookout = SavedPoint { point: Point { name: "Aniak", mile: 10, kind: :lookout } }
+  expect broken_by("bo", db => db.follows.put(("nowhere", "bo"), Follow {})) == rule
+  expect broken_by("cora", db => db.points.put("aniak", lookout)) == rule
 }
