@@ -52,3 +52,5 @@ q { overflow-wrap: anywhere }
 .calls li > div { flex: 1 1 16rem }
 .row-buttons { display: flex; justify-content: end }
 .row-buttons button { margin: 0 }
+.follow { display: grid; justify-items: start; gap: .35rem; max-width: 19rem }
+.sign-in-to-follow { width: 24rem; padding: 0; border: 0 }

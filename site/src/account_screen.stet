@@ -2,12 +2,15 @@
 import editing { Draft }
 import widgets/toasts
 import ../../src/account
+import ../../src/follows
 import ../../src/phones { Phone }
+import ./follow_controls { FollowedList }
 import ./layout { Field, Layout }
 
 view AccountScreen() at "/account" in Layout {
   live email = await Server.account.my_email()
   live phone = await Server.phones.mine()
+  live followed = await Server.follows.mine()
 
   <title>"Your account"</title>
   <div class="stack narrow-screen">
@@ -15,6 +18,7 @@ view AccountScreen() at "/account" in Layout {
       <hgroup><h1>"Your account"</h1><p>{@email}</p></hgroup>
       <button class="end" on.click={Server.sign_out("/")}>"Sign out"</button>
     </div>
+    if @followed is some(followed) { <FollowedList followed={followed}/> }
     <PhoneForm phone={@phone}/>
     <PasswordForm/>
   </div>

@@ -2,9 +2,11 @@
 import extra/data_table { Query }
 import ../../share/places { Mile }
 import ../../share/wording { mark_label }
+import ../../src/follows
 import ../../src/overview { Overview, PointNow, Warning }
 import ../../src/reports
 import ./conditions { LastSeen, Readings }
+import ./follow_controls { FollowControl }
 import ./layout { Layout }
 import ./out_of_date { ShowsRiver }
 import ./place { miles_text }
@@ -14,14 +16,18 @@ import ./warnings { Warnings }
 view PlaceScreen(id: Text, edit page: Int = 1, edit page_size: Int = 25) at "/at/{id}" in Layout {
   live now = await Server.overview.current()
   live log = await Server.reports.log(id, Query { page: @page, page_size: @page_size })
+  live followed = await Server.follows.mine()
 
   if @now.points.first_where(it => it.id == id) is some(here) {
     <ShowsRiver as_of={@now.as_of}/>
     <title>{here.point.name}</title>
-    <hgroup>
-      <h1>{here.point.name}</h1>
-      <p>"{here.point.kind.label} at mile {miles_text(here.point.mile)}"</p>
-    </hgroup>
+    <header>
+      <hgroup>
+        <h1>{here.point.name}</h1>
+        <p>"{here.point.kind.label} at mile {miles_text(here.point.mile)}"</p>
+      </hgroup>
+      if here.point.kind is :settlement { <FollowControl point_id={id} followed={@followed}/> }
+    </header>
     <Summary here={here} now={@now}/>
     <Warnings now={@now}/>
     <section>

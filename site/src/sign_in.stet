@@ -10,7 +10,9 @@ pub view SignInForm() {
   <div class="card stack sign-in">
     <hgroup>
       <h1>"Welcome"</h1>
-      <p>"Accounts are for observers and coordinators. Anyone can watch the river without one."</p>
+      <p>
+        "Accounts are for reporting, and for following a settlement. Anyone can watch the river without one."
+      </p>
     </hgroup>
     if @is_joining {
       <JoinForm/>
