@@ -6,6 +6,7 @@ import server/saved_state
 import server/store
 import ../share/places { PlaceName, Point }
 import ../share/sightings { Note, Sighting }
+import ../share/wording { Side }
 import ./roles { Role }
 
 // A form shows the message that follows each `where`.
@@ -47,6 +48,9 @@ pub ReportIndexes is store.Indexes<Text, Report> {
     @author_and_point.add((report.author_id, report.point_id))
   }
 }
+
+// A mark that names a settlement. It has no names or times, since a change in those isn't news.
+pub data Naming { is_confirmed: Bool, upper_id: Text, lower_id: Text, side: Side }
 
 pub data Follow {}
 

@@ -1,0 +1,109 @@
+// Every word that a follower can be mailed. Before you change one, ask whether it could be read as
+// an all-clear.
+import smtp
+import time
+import ../share/places { PlaceName, Point }
+import ../share/sightings { Sighting, Water }
+import ./state { Report, SavedPoint, State }
+
+// 3:04 AM in Alaska.
+const night = time.parse("2027-05-04T11:04:00Z") else never
+
+// Each point's id is its name in lower case, and each report is a point, its water and its age.
+fn river_with(reports: [(Str, Water, Duration)]) -> State {
+  var db = State {}
+  for point in [
+    Point { name: "Aniak", mile: 0 },
+    Point { name: "Kalskag", mile: 30 },
+    Point { name: "Bluff", mile: 50, kind: :lookout },
+    Point { name: "Tuluksak", mile: 90 },
+    Point { name: "Bethel", mile: 140 },
+  ] {
+    db.points.insert(point.name.lower_ascii(), SavedPoint { point })
+  }
+
+  for i, (point_id, water, ago) in reports {
+    sighting = Sighting { seen_at: night - ago, ice: :solid, water }
+    report = Report { point_id, sighting, note: "A note", author_id: "ann", received_at: night }
+    db.reports.insert("{i}", report)
+  }
+
+  db
+}
+
+fn letter_for(db: State, point_id: Str, is_practice: Bool = false) -> Letter {
+  about(overview.current(db, night), point_id, is_practice, "https://app.example")
+}
+
+fn expected(name: Str, subject: Str, paragraphs: [Str]) -> Letter {
+  text = """
+    {paragraphs.join("\n\n")}
+
+    This is as of May 4, 3:04 AM, Alaska time.
+
+    For the latest at {name}, see https://app.example/at/{name.lower_ascii()}
+
+    To stop following {name}, open that link, sign in and press "Stop following".
+
+    These are people's own sightings, and not a forecast. The National Weather Service issues official flood warnings. In an emergency, call 911.
+
+    """
+  Letter { subject, text }
+}
+
+test "a possible jam has these words, above and below" {
+  db = river_with([("kalskag", :rising, 0s), ("tuluksak", :falling, 0s)])
+  expect letter_for(db, "kalskag") == expected("Kalskag", "Possible jam near Kalskag", [
+    "Possible jam between Kalskag and Tuluksak. Kalskag is just above. Water may back up.",
+  ])
+  expect letter_for(db, "tuluksak") == expected("Tuluksak", "Possible jam near Tuluksak", [
+    "Possible jam between Kalskag and Tuluksak. Tuluksak is just below. A surge may come if it lets go.",
+  ])
+}
+
+test "a jam that isn't ruled out has these words, inside" {
+  db = river_with([("kalskag", :rising, 13h), ("tuluksak", :falling, 13h)])
+  expect letter_for(db, "tuluksak") == expected("Tuluksak", "Jam not ruled out near Tuluksak", [
+    "Jam not ruled out between Aniak and Bethel. Tuluksak is inside. The jam may be on either side.",
+  ])
+}
+
+test "marks go downstream, and any possible jam among them gives the subject" {
+  db = river_with([
+    ("aniak", :rising, 13h),
+    ("kalskag", :falling, 2h),
+    ("bluff", :rising, 0s),
+    ("tuluksak", :falling, 0s),
+  ])
+  expect letter_for(db, "kalskag") == expected("Kalskag", "Possible jam near Kalskag", [
+    "Jam not ruled out between Aniak and Kalskag. Kalskag is just below. A surge may come if it lets go.",
+    "Possible jam between Bluff and Tuluksak. Kalskag is just above. Water may back up.",
+  ])
+}
+
+test "with no marks left, a mail says to keep watching, and a practice's says what it is" {
+  keep_watching = "Tuluksak is no longer named in a mark. A jam may still be holding, or may have let go and sent a surge. Keep watching the river."
+  expect letter_for(river_with([]), "tuluksak")
+    == expected("Tuluksak", "Keep watching the river at Tuluksak", [keep_watching])
+  expect letter_for(river_with([]), "tuluksak", is_practice: true)
+    == expected("Tuluksak", "PRACTICE: Keep watching the river at Tuluksak", [
+      "This is a practice. The reports are made up, and say nothing about the real river.",
+      keep_watching,
+    ])
+}
+
+fn expect_sendable(name: PlaceName) {
+  var db = river_with([("kalskag", :rising, 0s), ("tuluksak", :falling, 0s)])
+  db.points.put("kalskag", SavedPoint { point: Point { name, mile: 30 } })
+  Letter { subject, text } = letter_for(db, "kalskag")
+  mailbox = smtp.Mailbox { name: "", address: smtp.Address.parse("a@example.com") else never }
+  smtp.Mail { sender: mailbox, to: [mailbox], subject, text }.validate()
+}
+
+test "no name keeps a mail from being sent" (name: PlaceName) { expect_sendable(name) }
+
+test "a name with a control character doesn't either" {
+  expect_sendable(
+    each<PlaceName>("Kal\r\nBcc: b@example.com", "Kal\tskag", "Kal\u{7f}", "Kal\u{0}")
+  )
+}
