@@ -69,6 +69,12 @@ export query current(db: State, now: Now) -> Overview by anyone {
   shown
 }
 
+// What a visitor would be sent at this time, for the server's own use.
+pub fn shown_at(db: State, time: Moment) -> Overview {
+  now = Now.of(time) else panic("the clock is within 9,000 years of 1970")
+  current(db, now) catch _ { panic("it's proved to succeed") }
+}
+
 fn condition_at(history: History, at: Moment) -> Condition {
   match history.current(at) {
     some(sighting) => :reporting(sighting)

@@ -36,4 +36,5 @@ export mutation end(_: Staff, edit db: State) {
   db.reports.clear()
   db.points.clear()
   db.follows.clear()
+  db.mailed_at.clear()
 }

@@ -1,8 +1,12 @@
 import test_tabs { css, open_tab }
-import server/scenarios { becomes_true }
+import server/scenarios { becomes_true, checkpoint, set_peer, wait }
+import ../share/places { Point }
 import ./account { joined, signed_in }
+import ./assignments
+import ./follows
 import ./helpers { TestRiver }
 import ./main { play }
+import ./points
 
 with scenarios
 
@@ -37,5 +41,32 @@ test "only a coordinator starts or ends a practice" {
     expect ann.send(Server.practice.start()) fails e and e.kind is :forbidden
     signed_in("admin").send(Server.practice.start())
     expect ann.send(Server.practice.end()) fails e and e.kind is :forbidden
+  })
+}
+
+test "a practice's mail says what it is, and ends with the practice" {
+  set_time_limit(120s)
+  is_relay_down = each(false, true)
+  play(() => {
+    (admin, since) = (signed_in("admin"), checkpoint())
+    if is_relay_down { set_peer("smtp", :down) }
+    admin.send(Server.practice.start())
+    akiak = admin.send(Server.assignments.list()).first_where(it => it.point.name == "Akiak")
+    admin.send(Server.follows.start(akiak?.id else never))
+    wait(2m)
+    admin.send(Server.practice.end())
+    set_peer("smtp", :ok, optional: true)
+    _ = admin.send(Server.points.add(Point { name: "Akiak", mile: 237 }))
+    wait(15m)
+    expect admin.send(Server.follows.mine()) == some([])
+
+    mails = since.outgoing_calls("MAIL")
+    expect mails.map(it => it.header("subject"))
+      == if is_relay_down { [] } else { ["PRACTICE: Possible jam near Akiak"] }
+    expect mails.all(
+      it => it.body.starts_with(
+        "This is a practice. The reports are made up, and say nothing about the real river."
+      )
+    )
   })
 }

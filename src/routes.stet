@@ -5,6 +5,7 @@ import ./account
 import ./account_mail
 import ./assignments
 import ./follows
+import ./mailing
 import ./overview
 import ./people
 import ./phones
@@ -40,6 +41,8 @@ pub fn add(edit router: backend.Router) {
   backend.add_sign_out(edit router, database)
   router.background(() => account_mail.send_codes(database))
   router.background(() => account_mail.send_links(database))
+  router.background(() => mailing.watch_marks())
+  router.background(() => mailing.send_queued())
 }
 
 // Says who sent each request.

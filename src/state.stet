@@ -52,7 +52,12 @@ pub ReportIndexes is store.Indexes<Text, Report> {
 // A mark that names a settlement. It has no names or times, since a change in those isn't news.
 pub data Naming { is_confirmed: Bool, upper_id: Text, lower_id: Text, side: Side }
 
-pub data Follow {}
+// `told` is the marks in the last mail that the relay took.
+pub data Follow { told: List<Naming> = [] }
+
+pub fn Follow.has_been_told(self, marks: [Naming]) -> Bool {
+  marks.all(mark => @told.has(mark)) and @told.all(mark => marks.has(mark))
+}
 
 pub type State {
   pub river_name: PlaceName = "The river",
@@ -62,6 +67,9 @@ pub type State {
   pub points: store.Table<Text, SavedPoint, store.InMemory, PointIndexes> = store.Table(),
   pub reports: store.Table<Text, Report, store.InMemory, ReportIndexes> = store.Table(),
   pub follows: store.Table<(Text, Text), Follow> = store.Table(),  // by point id and user id
+
+  // The last ten minutes' mails, by the same keys. These outlast a follow that has been stopped.
+  pub mailed_at: store.Table<(Text, Text), Moment> = store.Table(),
 }
 
 pub State is store.Tables
@@ -87,7 +95,7 @@ pub State is saved_state.Stored {
   // This runs after every change, whichever mutation, job or sign-up made it. If a rule is broken,
   // nothing is saved. To add a rule, copy one of these, and test it in state.tests.
   fn rules(before: State, after: State, edit tx: saved_state.Tx) {
-    State { river_name, is_practice, names, phones, points, reports, follows } = after
+    State { river_name, is_practice, names, phones, points, reports, follows, mailed_at: _ } = after
     is_coordinator = tx.role >= Role.coordinator.rank()
 
     only_own_name = names.all_changes(before.names, (member_id, _, _) => member_id == tx.user_id)
