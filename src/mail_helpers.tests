@@ -38,6 +38,19 @@ pub fn Villages.report_jam(self) -> ignorable Text {
   @report("Tuluksak", :falling)
 }
 
+// Tuluksak reports falling at hour 0, and never again. Kalskag reports rising and Bethel steady,
+// then and every six hours. This plays the part of that from `since` until `end`.
+pub fn Villages.report_long_jam_until(self, end: Duration, since: Duration = 0s) {
+  for hour in 0..24 by 6 {
+    if 1h * hour < since or end <= 1h * hour { continue }
+    if hour == 0 { @report("Tuluksak", :falling) } else { @wait_until(1h * hour) }
+    @report("Kalskag", :rising)
+    @report("Bethel", :steady)
+  }
+
+  @wait_until(end)
+}
+
 pub fn Villages.wait_until(self, time: Duration) { wait(@start + time - Clock.now()) }
 
 // This is quicker than waiting, and the server looks at the river just once on the way.

@@ -2,20 +2,27 @@
 // who is due a mail gets a job. That holds no words, so each try goes by the river as it is then.
 import error
 import json { Json }
+import logging
 import smtp
 import server/jobs
 import server/mail
 import server/members { Member }
+import server/rules
 import server/saved_state { Tx }
 import ./account_mail
 import ./letter
 import ./mail_settings { Mailer }
 import ./namings
 import ./overview
-import ./state { database, Naming, State }
+import ./state { database, Follow, Naming, State }
 
 // The least time between one person's mails about one settlement.
 const spacing = 10m
+
+// Trying sooner would pester a relay that has refused a mail, or flood someone with copies of one
+// that it never confirms. With the time limits, this keeps tries under ten minutes apart.
+const pause_after_failure = 4m
+const time_limits = mail.Options { final_reply_timeout: 3m }
 
 data Follower { point_id: Text, user_id: Text }
 
@@ -33,19 +40,20 @@ Outbox is jobs.Queue {
 // `marks` are those that name the settlement now.
 fn is_due(db: State, follower: Follower, member: Member?, marks: [Naming], now: Moment) -> Bool {
   follow = db.follows.get(follower.key()) else return false
-  if db.mailed_at.get(follower.key()) is some(last) and is_recent(last, now) { return false }
+  if db.paused_until.get(follower.key()) is some(end) and is_paused(end, now) { return false }
   member?.disabled == false and not follow.has_been_told(marks)
 }
 
-// A time that's still to come is from before the clock was set back, and mustn't hold up a warning.
-fn is_recent(mailed_at: Moment, now: Moment) -> Bool { 0s <= now - mailed_at < spacing }
+// A longer pause is from before the clock was set back, and mustn't hold up a warning. The extra
+// seconds are for a clock that has only been nudged.
+fn is_paused(end: Moment, now: Moment) -> Bool { 0s < end - now <= spacing + 10s }
 
 // Runs until the server stops. Marks only change by themselves on the minute.
 pub fn watch_marks() { jobs.every(database, "watch the marks", 1m, queue_due_mail) }
 
 fn queue_due_mail(edit db: State, edit tx: Tx) {
-  for (key, at) in db.mailed_at.all().to_list() {
-    if not is_recent(at, tx.now) { db.mailed_at.remove(key) }
+  for (key, end) in db.paused_until.all().to_list() {
+    if not is_paused(end, tx.now) { db.paused_until.remove(key) }
   }
 
   if db.follows.size() == 0 { return }
@@ -65,14 +73,36 @@ fn queue_due_mail(edit db: State, edit tx: Tx) {
 // Runs until the server stops. `account_mail.send_links` logs what's wrong with the settings.
 pub fn send_queued() {
   (mailer, site_url) = account_mail.read_settings() catch _ { return }
-  options = jobs.Options { waits: jobs.doubling(1s, 1m), give_up: :not_ever }
+  options = jobs.Options { waits: [5s, 10s, 15s, 30s, 1m], give_up: :not_ever }
   Outbox {}.run(database, :exact, job => send(mailer, site_url, job.value), record, options)
 }
 
-// Returns the marks in the mail that the relay took, or none if no mail is due after all.
-fn send(mailer: Mailer, site_url: Href, follower: Follower) -> List<Naming>? {
-  (db, member) = (database.state(), database.members().get(follower.user_id))
-  now = Clock.now()
+type Outcome = not_due | taken(marks: List<Naming>) | failed(is_unsure: Bool)
+
+// This fails if the relay can't be reached, and the queue then tries again within a minute.
+fn send(mailer: Mailer, site_url: Href, follower: Follower) -> Outcome {
+  (marks, message, was_unsure) = compose(mailer, site_url, follower) else return :not_due
+  var is_released: Bool? = none
+  verdict = mail.try_send_smtp_if(mailer.relay, "", message, options: time_limits, () => {
+    is_released =
+      database.change(rules.no_caller(), (db, tx) => release(edit db, tx, follower, marks))
+    is_released == true
+  })
+
+  if is_released == false { return :not_due }
+  match verdict {
+    :done(_) => :taken(marks)
+    :busy(e) if is_released is none => fail e
+    :busy(e) | :retry(e) | :give_up(e, _) | :outcome_unknown(e) => {
+      logging.warn("a follower's mail will be tried again: {e}")
+      :failed(was_unsure or verdict is :outcome_unknown(_))
+    }
+  }
+}
+
+// Returns none if no mail is due after all.
+fn compose(mailer: Mailer, site_url: Href, follower: Follower) -> (List<Naming>, smtp.Mail, Bool)? {
+  (db, member, now) = (database.state(), database.members().get(follower.user_id), Clock.now())
   shown = overview.shown_at(db, now)
   marks = namings.of(shown, follower.point_id)
   if not is_due(db, follower, member, marks, now) { return none }
@@ -87,12 +117,30 @@ fn send(mailer: Mailer, site_url: Href, follower: Follower) -> List<Naming>? {
     text: written.text,
   }
 
-  jobs.require_sent(mail.try_send_smtp(mailer.relay, "", message))
-  marks
+  (marks, message, db.follows.get(follower.key())?.is_unsure == true)
 }
 
-fn record(edit db: State, edit tx: Tx, follower: Follower, sent: List<Naming>?) {
-  marks = sent else return
-  db.mailed_at.put(follower.key(), tx.now)
-  _ = db.follows.update(follower.key(), follow => { follow.told = marks })
+// Says whether the mail may still go, when the relay has all of it but the last line. From here
+// until `record`, a crash would leave it unclear whether it went.
+fn release(edit db: State, tx: Tx, follower: Follower, marks: [Naming]) -> Bool {
+  is_due(db, follower, tx.members.get(follower.user_id), marks, tx.now)
+    and db.follows.update(follower.key(), follow => { follow.is_unsure = true })
+}
+
+// A follow that was begun again since `release` isn't unsure, and keeps its fresh start.
+fn record(edit db: State, edit tx: Tx, follower: Follower, outcome: Outcome) {
+  key = follower.key()
+  match outcome {
+    :not_due => {}
+    :taken(marks) => {
+      db.paused_until.put(key, tx.now + spacing)
+      if db.follows.get(key)?.is_unsure == true { db.follows.put(key, Follow { told: marks }) }
+    }
+    :failed(is_unsure) => {
+      db.paused_until.put(key, tx.now + pause_after_failure)
+      if not is_unsure {
+        _ = db.follows.update(key, follow => { follow.is_unsure = false })
+      }
+    }
+  }
 }

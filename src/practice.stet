@@ -36,5 +36,5 @@ export mutation end(_: Staff, edit db: State) {
   db.reports.clear()
   db.points.clear()
   db.follows.clear()
-  db.mailed_at.clear()
+  db.paused_until.clear()
 }

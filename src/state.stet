@@ -52,11 +52,12 @@ pub ReportIndexes is store.Indexes<Text, Report> {
 // A mark that names a settlement. It has no names or times, since a change in those isn't news.
 pub data Naming { is_confirmed: Bool, upper_id: Text, lower_id: Text, side: Side }
 
-// `told` is the marks in the last mail that the relay took.
-pub data Follow { told: List<Naming> = [] }
+// `told` is the marks in the last mail that the relay took. `is_unsure` says that it may have taken
+// a later one, so that there's no knowing what the follower read last.
+pub data Follow { told: List<Naming> = [], is_unsure: Bool = false }
 
 pub fn Follow.has_been_told(self, marks: [Naming]) -> Bool {
-  marks.all(mark => @told.has(mark)) and @told.all(mark => marks.has(mark))
+  not @is_unsure and marks.all(mark => @told.has(mark)) and @told.all(mark => marks.has(mark))
 }
 
 pub type State {
@@ -68,8 +69,8 @@ pub type State {
   pub reports: store.Table<Text, Report, store.InMemory, ReportIndexes> = store.Table(),
   pub follows: store.Table<(Text, Text), Follow> = store.Table(),  // by point id and user id
 
-  // The last ten minutes' mails, by the same keys. These outlast a follow that has been stopped.
-  pub mailed_at: store.Table<(Text, Text), Moment> = store.Table(),
+  // When the next mail may go, by the same keys. A pause outlasts a follow that's stopped.
+  pub paused_until: store.Table<(Text, Text), Moment> = store.Table(),
 }
 
 pub State is store.Tables
@@ -95,7 +96,8 @@ pub State is saved_state.Stored {
   // This runs after every change, whichever mutation, job or sign-up made it. If a rule is broken,
   // nothing is saved. To add a rule, copy one of these, and test it in state.tests.
   fn rules(before: State, after: State, edit tx: saved_state.Tx) {
-    State { river_name, is_practice, names, phones, points, reports, follows, mailed_at: _ } = after
+    State { river_name, is_practice, names, phones, points, reports, follows, paused_until: _ } =
+      after
     is_coordinator = tx.role >= Role.coordinator.rank()
 
     only_own_name = names.all_changes(before.names, (member_id, _, _) => member_id == tx.user_id)
