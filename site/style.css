@@ -48,9 +48,11 @@ q { overflow-wrap: anywhere }
 .practice { padding: .5rem .9rem; border-radius: var(--radius); background: light-dark(#fdf0c4, #43360f) }
 .own-name { max-width: 22vw; overflow: hidden; text-overflow: ellipsis; white-space: nowrap }
 .fine-print { display: block; margin-top: 2rem; font-size: .8rem; text-align: center }
-.calls li { flex-wrap: wrap }
-.calls li > div { flex: 1 1 16rem }
+.calls li, .followers li { flex-wrap: wrap }
+.calls li > div, .followers li > div { flex: 1 1 16rem }
 .row-buttons { display: flex; justify-content: end }
 .row-buttons button { margin: 0 }
 .follow { display: grid; justify-items: start; gap: .35rem; max-width: 19rem }
 .sign-in-to-follow { width: 24rem; padding: 0; border: 0 }
+.followers li { align-items: baseline }
+.followers p { margin-block: .25rem; overflow-wrap: anywhere }

@@ -1,7 +1,7 @@
 import calls { Edit }
 import test_tabs
 import server/access_test { Customer }
-import server/scenarios { TestClient, anonymous }
+import server/scenarios { TestClient, anonymous, wait }
 import server/two_worlds
 import ../share/places { Mile, Point }
 import ./account { joined, signed_in }
@@ -93,6 +93,9 @@ test "no observer or visitor can tell that someone else follows a settlement" wi
       outsiders: [bo, anonymous()],
       () => ann.post_call(Server.follows.start(river.id("Kalskag"))),
     )
+
+    // By then both have been mailed, which mustn't show either.
+    wait(2m)
   })
 }
 
@@ -168,6 +171,7 @@ fn set_up_users(name: Str) -> Customer {
       "/_calls/points/*",
       "/_calls/practice/* except /_calls/practice/is_on",
       "/_calls/river/rename",
+      "/_calls/whom_to_phone/*",
     ],
     refused: [(signed_out, "/_calls/account/my_email"), (clerk, only_for_admins)],
     leavers: [(leaver, admin.new_call(Server.people.set_disabled(leaver_id, true)))],

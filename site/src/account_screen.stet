@@ -38,7 +38,7 @@ view PhoneForm(phone: Phone) {
   >
     <Field
       label="Phone"
-      hint="Only coordinators see this. They may call if your point goes silent."
+      hint="Only coordinators see this. They may call if your point goes silent, or a mark names a settlement that you follow."
       type="tel"
       autocomplete="tel"
       value={edit @draft}

@@ -42,14 +42,12 @@ view Contacts(observers: [Person]) {
   <div class="contacts">
     if observers.is_empty() { <a href="/points">"Assign an observer"</a> }
     for person in observers {
-      <p>
-        "{person.name} · "
-        if person.phone.is_blank() {
-          {person.email}
-        } else {
-          <a href="tel:{person.phone}">{person.phone}</a>
-        }
-      </p>
+      <p><HowToReach name={person.name} phone={person.phone} email={person.email}/></p>
     }
   </div>
+}
+
+pub view HowToReach(name: Str, phone: Str, email: Str) {
+  "{name} · "
+  if phone.is_blank() { {email} } else { <a href="tel:{phone}">{phone}</a> }
 }

@@ -9,7 +9,9 @@ import ../../src/assignments
 import ../../src/overview
 import ../../src/people { Person }
 import ../../src/roles { Role }
+import ../../src/whom_to_phone
 import ./call_list { CallList }
+import ./follower_list { FollowerList }
 import ./layout { DialogButtons, Field, Layout }
 import ./out_of_date { ShowsRiver }
 
@@ -18,6 +20,7 @@ view PeopleScreen() at "/people" in Layout {
   live is_admin = await Server.account.is_admin()
   live now = await Server.overview.current()
   live assigned = await Server.assignments.list()
+  live to_phone = await Server.whom_to_phone.list()
   var is_inviting = false
 
   <title>"People"</title>
@@ -27,6 +30,10 @@ view PeopleScreen() at "/people" in Layout {
       <Icon name={icons.plus}/>"Invite someone"
     </button>
   </header>
+  <section>
+    <h2>"Whom to phone"</h2>
+    <FollowerList list={@to_phone}/>
+  </section>
   <section>
     <h2>"Silent points, and who to call"</h2>
     <ShowsRiver as_of={@now.as_of}/>

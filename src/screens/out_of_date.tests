@@ -106,6 +106,7 @@ test "whichever query fails, a screen alerts just when what it shows of the pres
     ("/at/Aniak", "overview/current", true),
     ("/at/Aniak", "river/time", false),
     ("/people", "overview/current", true),
+    ("/people", "whom_to_phone/list", true),
     ("/people", "river/time", false),
     ("/log", "river/time", true),
     ("/points", "river/time", true),

@@ -136,3 +136,11 @@ test "the diagram and the list of silent points have exactly these words for a m
     expect tab.texts(css(".calls .badge")) == List.filled(5, Text("In a bracket"))
   })
 }
+
+test "with no marks, the list of whom to phone says exactly this" {
+  play(() => {
+    tab = TestRiver().cora.open_tab("/people")
+    expect words_between(tab, "main > section h2", "main > section + section h2")
+      == "No settlement is named in a mark at the moment. A jam can still form anywhere, at any time."
+  })
+}
