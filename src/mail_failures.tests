@@ -83,6 +83,21 @@ test "a refused address is tried every ten minutes, for days, and holds up nobod
   })
 }
 
+test "a relay that hangs up on one address goes on taking everyone else's mail on time" {
+  set_time_limit(120s)
+  play(() => {
+    villages = Villages()
+    set_peer_behavior("smtp", Behavior { response: :status(421), path: "kalskag@example.com" })
+    villages.report_jam()
+    for turn in 1..=3 {
+      wait(2m)
+      expect villages.counts() == [0, 0, turn, 0]
+      wait(20m)
+      villages.report("Tuluksak", if turn == 1 { :steady } else { :falling })
+    }
+  })
+}
+
 test "a mail that the relay never confirms is sent again within ten minutes, but not in a flood" {
   set_time_limit(120s)
   failure = each<PeerResponse>(:drop, :stall)

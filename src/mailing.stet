@@ -14,6 +14,7 @@ import ./letter
 import ./mail_settings { Mailer }
 import ./namings
 import ./overview
+import ./recent_overview { Keeper, RecentOverview }
 import ./state { database, Follow, Naming, State }
 
 // The least time between one person's mails about one settlement.
@@ -73,8 +74,13 @@ fn queue_due_mail(edit db: State, edit tx: Tx) {
 // Runs until the server stops. `account_mail.send_links` logs what's wrong with the settings.
 pub fn send_queued() {
   (mailer, site_url) = account_mail.read_settings() catch _ { return }
-  options = jobs.Options { waits: [5s, 10s, 15s, 30s, 1m], give_up: :not_ever }
-  Outbox {}.run(database, :exact, job => send(mailer, site_url, job.value), record, options)
+
+  // `:one_peer` tries fewer at once while the relay turns connections away. The usual eight at most
+  // would let a few addresses that hang hold up the rest.
+  options = jobs.Options { waits: [5s, 10s, 15s, 30s, 1m], give_up: :not_ever, max_concurrent: 100 }
+  with RecentOverview = Keeper() {
+    Outbox {}.run(database, :one_peer, job => send(mailer, site_url, job.value), record, options)
+  }
 }
 
 type Outcome = not_due | taken(marks: List<Naming>) | failed(is_unsure: Bool)
@@ -103,7 +109,7 @@ fn send(mailer: Mailer, site_url: Href, follower: Follower) -> Outcome {
 // Returns none if no mail is due after all.
 fn compose(mailer: Mailer, site_url: Href, follower: Follower) -> (List<Naming>, smtp.Mail, Bool)? {
   (db, member, now) = (database.state(), database.members().get(follower.user_id), Clock.now())
-  shown = overview.shown_at(db, now)
+  shown = RecentOverview.shown_at(db, now)
   marks = namings.of(shown, follower.point_id)
   if not is_due(db, follower, member, marks, now) { return none }
 
