@@ -8,6 +8,14 @@ import ./state { Follow, State }
 
 // What this person follows, going downstream, or none for a visitor.
 export query mine(user: User?, db: State) -> List<ListedPoint>? by anyone {
+  claim succeeds and (result is none) == (user is none)
+  claim if succeeds and user is some(asker) and result is some(listed) {
+    every id: Text {
+      (any it in listed { it.id == id })
+        == (db.points.row(id) is not none and db.follows.row((id, asker.id)) is not none)
+    }
+  }
+
   known = try user
   points.in_order(db).filter(listed => db.follows.has((listed.id, known.id)))
 }

@@ -40,6 +40,15 @@ Outbox is jobs.Queue {
 
 // `marks` are those that name the settlement now.
 fn is_due(db: State, follower: Follower, member: Member?, marks: [Naming], now: Moment) -> Bool {
+  spec saved = db.follows.row((follower.point_id, follower.user_id))
+  spec wait = (db.paused_until.row((follower.point_id, follower.user_id)) else now) - now
+  spec is_active = member is some(account) and not account.disabled
+  claim result
+    == (saved is some(row)
+      and is_active
+      and (wait <= 0s or wait > 10m + 10s)
+      and (row.is_unsure or any mark: Naming { marks.has(mark) != row.told.has(mark) }))
+
   follow = db.follows.get(follower.key()) else return false
   if db.paused_until.get(follower.key()) is some(end) and is_paused(end, now) { return false }
   member?.disabled == false and not follow.has_been_told(marks)
@@ -87,6 +96,8 @@ type Outcome = not_due | taken(marks: List<Naming>) | failed(is_unsure: Bool)
 
 // This fails if the relay can't be reached, and the queue then tries again within a minute.
 fn send(mailer: Mailer, site_url: Href, follower: Follower) -> Outcome {
+  claim if succeeds and result is :taken(_) { mail.try_send_smtp_if returned :done(_) }
+
   (marks, message, was_unsure) = compose(mailer, site_url, follower) else return :not_due
   var is_released: Bool? = none
   verdict = mail.try_send_smtp_if(mailer.relay, "", message, options: time_limits, () => {
@@ -129,12 +140,27 @@ fn compose(mailer: Mailer, site_url: Href, follower: Follower) -> (List<Naming>,
 // Says whether the mail may still go, when the relay has all of it but the last line. From here
 // until `record`, a crash would leave it unclear whether it went.
 fn release(edit db: State, tx: Tx, follower: Follower, marks: [Naming]) -> Bool {
+  claim result == is_due(old db, follower, tx.members.get(follower.user_id), marks, tx.now)
+  claim if result { db.follows.row(follower.key())?.is_unsure == true }
+
   is_due(db, follower, tx.members.get(follower.user_id), marks, tx.now)
     and db.follows.update(follower.key(), follow => { follow.is_unsure = true })
 }
 
 // A follow that was begun again since `release` isn't unsure, and keeps its fresh start.
 fn record(edit db: State, edit tx: Tx, follower: Follower, outcome: Outcome) {
+  spec before = (old db).follows.row(follower.key())
+  claim if outcome is :taken(marks) {
+    db.paused_until.row(follower.key()) == old tx.now + 10m
+      and db.follows.row(follower.key())
+        == if before?.is_unsure == true { some(Follow { told: marks }) } else { before }
+  }
+
+  // A failure never passes for a mail that went, and doubt about one isn't forgotten.
+  claim if outcome is not :taken(_) { db.follows.row(follower.key())?.told == before?.told }
+  claim if outcome is :failed(true) { db.follows.row(follower.key()) == before }
+  claim if outcome is :failed(false) { db.follows.row(follower.key())?.is_unsure != true }
+
   key = follower.key()
   match outcome {
     :not_due => {}

@@ -57,6 +57,8 @@ pub data Naming { is_confirmed: Bool, upper_id: Text, lower_id: Text, side: Side
 pub data Follow { told: List<Naming> = [], is_unsure: Bool = false }
 
 pub fn Follow.has_been_told(self, marks: [Naming]) -> Bool {
+  claim result == (not @is_unsure and every mark: Naming { marks.has(mark) == @told.has(mark) })
+
   not @is_unsure and marks.all(mark => @told.has(mark)) and @told.all(mark => marks.has(mark))
 }
 
@@ -183,11 +185,13 @@ pub State is saved_state.Stored {
 
     of_settlements = follows.all_changes(
       before.follows,
-      ((point_id, _), _, new_row) => new_row is none or after.is_settlement(point_id),
+      ((point_id, _), old_row, _) => old_row is not none or after.is_settlement(point_id),
     )
     none_outlast = points.all_changes(
       before.points,
-      (id, _, _) => after.is_settlement(id) or follows.count_under(id) == 0,
+      (id, _, _) => after.is_settlement(id)
+        or not before.is_settlement(id)
+        or follows.count_under(id) == 0,
     )
     kept_follows =
       checks.keeps_rule("only settlements are followed", of_settlements and none_outlast)
@@ -205,5 +209,7 @@ pub fn State.is_assigned(self, user_id: Str, point_id: Str) -> Bool {
 }
 
 pub fn State.is_settlement(self, point_id: Str) -> Bool {
+  claim result == (@points.row(point_id) is some(row) and row.point.kind is :settlement)
+
   @points.get(point_id)?.point.kind == :settlement
 }
