@@ -1,6 +1,7 @@
 // When mail goes, with a relay or a server that fails.
 import server/scenarios {
-  Behavior, PeerResponse, checkpoint, kill, set_peer, set_peer_behavior, start, wait,
+  Behavior, PeerResponse, checkpoint, kill, listen_at, mail_relay_address, set_peer,
+  set_peer_behavior, start, wait, write,
 }
 import ./follows
 import ./mail_helpers { Villages }
@@ -154,6 +155,56 @@ test "a slow relay gets one copy, and following again meanwhile still starts afr
     expect villages.counts() == [0, 1, 1, 0]
     villages.wait_until(20m)
     expect villages.counts() == [0, 1, 2, 0]
+  })
+}
+
+// Plays the relay by hand, so as to act in the middle of a mail. Only Tuluksak has a follower,
+// whose mail has got as far as asking to send its text.
+fn begin_mail_by_hand() -> Villages {
+  villages = Villages()
+  villages.followers["Kalskag"].0.send(Server.follows.stop(villages.river.id("Kalskag")))
+  start(["SMTP=127.0.0.1:2525"])
+  listen_at("relay", 2525)
+  villages.report_jam()
+  expect relay_says("220 relay", 2m).starts_with("EHLO")
+  expect ["MAIL", "RCPT", "DATA"].all(command => relay_says("250 ok").starts_with(command))
+  villages
+}
+
+fn relay_says(line: Str, patience: Duration = 2s) -> Text {
+  write("relay", "{line}\r\n", patience).map(it => it.body).join("")
+}
+
+test "a mail that has begun isn't finished for someone who stops following, or is disabled" {
+  set_time_limit(120s)
+  meanwhile = each("nothing", "stops", "is disabled")
+  play(() => {
+    villages = begin_mail_by_hand()
+    (follower, id) = villages.followers["Tuluksak"]
+    if meanwhile == "stops" {
+      follower.send(Server.follows.stop(villages.river.id("Tuluksak")))
+    }
+
+    if meanwhile == "is disabled" {
+      villages.river.cora.send(Server.people.set_disabled(id, true))
+    }
+
+    expect relay_says("354 go on").ends_with("\r\n.\r\n") == (meanwhile == "nothing")
+  })
+}
+
+test "a mail that's refused at its last line counts as never sent" {
+  set_time_limit(120s)
+  (refusal, is_undone) = (each("451 later", "554 refused"), each(false, true))
+  play(() => {
+    villages = begin_mail_by_hand()
+    expect relay_says("354 go on").ends_with("\r\n.\r\n")
+    _ = relay_says(refusal)
+    _ = relay_says("221 bye")
+    if is_undone { villages.report("Tuluksak", :steady) }
+    start(["SMTP={mail_relay_address("smtp")}"])
+    wait(9m)
+    expect villages.subjects("tuluksak") == if is_undone { [] } else { [jam] }
   })
 }
 
