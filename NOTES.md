@@ -67,7 +67,7 @@ Following and mail:
 - A disabled person's follows stay. Once they're enabled, they're mailed if the marks differ from their last mail's.
 - A follower is mailed whenever the present marks that name their settlement differ from those in their last mail about it, which before any mail is no marks. Marks differ by label, end points or the settlement's side, and not by names, times or order. Any cause counts, and notices send nothing.
 - A mail is due at once, or ten minutes after the relay took that person's last about that settlement, if that's later. It goes within two minutes of being due, with the marks as they are then. If they're back to what the last mail said, nothing goes. A last mail that's in the future, because the server's clock was set back, delays nothing.
-- A mail that fails is tried again at least every ten minutes, for as long as it's due, and holds up nobody else's. A restart loses and repeats nothing.
+- A mail that fails is tried again at least every ten minutes, for as long as it's due, and holds up nobody else's. After a refusal, or a mail that the relay never confirmed, that person's next try is in about five minutes. While the relay can't be reached at all, the waiting mails take turns to try it, and they all go once one gets through. A restart loses and repeats nothing.
 - Where it's unclear whether a mail went, another goes with the present marks, even if they're back to what the one before it said. The unclear one doesn't start the ten minutes.
 - A mail is for one person and one settlement. Its subject is "Possible jam near X" if any of its marks is a possible jam, and otherwise "Jam not ruled out near X". Each mark has a paragraph, in downstream order, with the page's words for that side. With no marks left, the subject is "Keep watching the river at X".
 - Every mail ends with the time that it describes, a link to the settlement's screen, how to stop following, and the words at the foot of the page.
