@@ -1,7 +1,7 @@
 # Notes
 
 ## Open questions
-None.
+- Should text that's copied during a practice say so? The ticket's list of paragraphs has no such words, but made-up reports must never pass for real ones. So for now it begins with the banner's two sentences.
 
 ## Rules that must always hold
 Who may see and do what:
@@ -30,6 +30,8 @@ What's shown:
 - Rising water with an unknown point just below always has a mark or a notice. While there's either, the page doesn't say that the reports don't point to a jam.
 - A screen that shows the river's present state alerts when that state is five minutes old, whatever else still gets through.
 - No stretch is ever labeled safe.
+- "Copy as text" gives every mark and notice that's on the screen when it's pressed, and no other.
+- Everyone who copies the same screen gets the same text.
 
 Following and mail:
 - Nobody follows by default, and nobody chooses for anyone else. Only settlements are followed.
@@ -73,3 +75,11 @@ Following and mail:
 - Every mail ends with the time that it describes, a link to the settlement's screen, how to stop following, and the words at the foot of the page.
 - During a practice, the subject begins "PRACTICE: ", and the mail begins with the banner's two sentences. Ending the practice erases its follows and unsent mail, and sends nothing.
 - People lists every settlement that a mark names, in downstream order, with its followers who aren't disabled, or else "Nobody follows it". A follower is "Mailed" once the relay has taken a mail with the present marks, and "Waiting" until then, or while it's unclear whether a later one went.
+
+Copying the river:
+- The river's screen has "Copy as text", for everyone, once any point is listed. It copies the present, whichever days the diagram shows, and sends and saves nothing.
+- The paragraphs are: the river's name and the screen's time; each mark, or the screen's words in place of marks; each notice; a line for each point; the address of the river's screen; and the words at the foot of the page. During a practice, the banner's two sentences come first.
+- The text's marks go downstream, by their upper ends and then their lower ones, though the screen puts possible jams first. A side with no settlement is left out.
+- Its times are written as "May 4, 3:04 PM", whatever the device's language. Its address has the host at which the page was opened, and no choice of days.
+- A tab, a line break or any other control character in a name becomes one space.
+- The page then says "Copied." If the browser won't copy, it shows the text instead. That stays as it was at the press, until it's closed or the button is pressed again, so it brings the five-minute alert by its own age.
