@@ -26,6 +26,14 @@ pub fn day_text(at: Moment) -> Text { locale.moment_date(at, :month_and_day, zon
 // As in "May 4, 3:04 PM".
 pub fn text(at: Moment) -> Text { "{day_text(at)}, {locale.moment_time(at, :short, zone)}" }
 
+// As in "May 4, 3:04 PM" on every device, where `text` gives a British one "4 May, 15:04".
+pub fn fixed_text(at: Moment) -> Text {
+  (day, clock) = (day_of(at), clock_at(at))
+  month = time.month_names[day.month - 1].first_bytes(3)
+  (hour, half) = ((clock.hour + 11) % 12 + 1, if clock.hour < 12 { "AM" } else { "PM" })
+  "{month} {day.day}, {hour}:{clock.minute.zero_pad(2)} {half}"
+}
+
 // For a time that may be from an earlier spring.
 pub fn text_with_year(at: Moment) -> Text { locale.date_time(at, zone: zone) }
 

@@ -4,6 +4,7 @@ import ../../src/river
 import ../../src/timeline { Days }
 import ./alaska_time
 import ./conditions { ConditionsTable }
+import ./copy_as_text { CopyAsText }
 import ./diagram_section { DiagramSection }
 import ./layout { Layout }
 import ./out_of_date { ShowsRiver }
@@ -16,12 +17,15 @@ view RiverScreen(edit days: Days = 3, edit until: Moment? = none) at "/" in Layo
   live reporting = @now.points.count(row => row.condition is :reporting(_))
 
   <ShowsRiver as_of={@now.as_of}/>
-  <hgroup>
-    <h1>{@name}</h1>
-    <p>
-      "As of {alaska_time.text(@now.as_of)} Alaska time · {@reporting} of {@now.points.size.with_noun("point", "points")} reporting"
-    </p>
-  </hgroup>
+  <header>
+    <hgroup>
+      <h1>{@name}</h1>
+      <p>
+        "As of {alaska_time.text(@now.as_of)} Alaska time · {@reporting} of {@now.points.size.with_noun("point", "points")} reporting"
+      </p>
+    </hgroup>
+    if not @now.points.is_empty() { <CopyAsText river_name={@name} now={@now}/> }
+  </header>
   if @now.points.is_empty() {
     <p class="empty">"A coordinator hasn't listed this river's points yet."</p>
   } else {

@@ -7,15 +7,7 @@ import ./alaska_time
 import ./place { miles_text }
 
 pub view Warnings(now: Overview) {
-  live reporting = now.points.count(row => row.condition is :reporting(_))
-
-  if now.warnings.is_empty() and @reporting < 2 {
-    <p class="alert no-marks">"Too few points are reporting to tell where a jam may be."</p>
-  } else if now.warnings.is_empty() and now.notices.is_empty() {
-    <p class="alert no-marks">
-      "The reports don't point to a jam at the moment. One can still form anywhere, at any time."
-    </p>
-  }
+  if words_in_place_of_marks(now) is some(words) { <p class="alert no-marks">{words}</p> }
   if not now.warnings.is_empty() or not now.notices.is_empty() {
     <div class="warnings">
       for warning in now.warnings key warning.mark.bracket {
@@ -28,7 +20,17 @@ pub view Warnings(now: Overview) {
   }
 }
 
-fn notice_text(notice: Notice, points: [PointNow]) -> Text {
+pub fn words_in_place_of_marks(now: Overview) -> Text? {
+  if not now.warnings.is_empty() { return none }
+  if now.points.count(row => row.condition is :reporting(_)) < 2 {
+    return "Too few points are reporting to tell where a jam may be."
+  }
+
+  if not now.notices.is_empty() { return none }
+  "The reports don't point to a jam at the moment. One can still form anywhere, at any time."
+}
+
+pub fn notice_text(notice: Notice, points: [PointNow]) -> Text {
   silent = points[notice.rising + 1..notice.last_silent + 1].map(it => it.point.name).join(", ")
   "Water is rising at {points[notice.rising].point.name}, and there's no word from {silent}."
 }

@@ -99,7 +99,7 @@ test "the river's screen and a point's say exactly these words about jams, and n
     }
 
     tab = open_tab("/")
-    expect words_between(tab, "main > hgroup", "main > section") == wording.words.join(" ")
+    expect words_between(tab, "main > header", "main > section") == wording.words.join(" ")
     tab.visit("/at/{river.id("Bethel")}")
     expect words_between(tab, ".summary > div", "main > section")
       == (wording.summary + wording.words).join(" ")

@@ -1,0 +1,53 @@
+// The river's present state as plain text, to read out on the radio or to forward.
+import unicode
+import ../../share/wording { Side, fine_print, mark_label }
+import ../../src/overview { Overview, PointNow, Warning }
+import ./alaska_time
+import ./warnings { notice_text, words_in_place_of_marks }
+
+pub fn of(river_name: Str, now: Overview, address: Str) -> Text {
+  var paragraphs: List<Text> = [
+    "{one_line(river_name)}, as of {alaska_time.fixed_text(now.as_of)} Alaska time."
+  ]
+  paragraphs += about_jams(now)
+  paragraphs += [now.points.map(point_line).join("\n"), "For the latest, see {address}", fine_print]
+  paragraphs.join("\n\n")
+}
+
+// The screen has the possible jams first, and these go downstream.
+fn about_jams(now: Overview) -> List<Text> {
+  downstream = now.warnings.sorted_by(it => (it.mark.bracket.upper, it.mark.bracket.lower))
+  var paragraphs = downstream.map(it => one_line(mark_text(it, now.points)))
+  if words_in_place_of_marks(now) is some(words) { paragraphs.push(words) }
+  paragraphs + now.notices.map(it => one_line(notice_text(it, now.points)))
+}
+
+fn mark_text(warning: Warning, points: [PointNow]) -> Text {
+  (bracket, near) = (warning.mark.bracket, warning.settlements)
+  label = mark_label(warning.mark.suspicion.unconfirmed_since is none)
+  var text =
+    "{label} between {points[bracket.upper].point.name} and {points[bracket.lower].point.name}."
+  if near.above is some(above) { text += side_text(:above, [above], points) }
+  if not near.inside.is_empty() { text += side_text(:inside, near.inside, points) }
+  if near.below is some(below) { text += side_text(:below, [below], points) }
+  text
+}
+
+fn side_text(side: Side, positions: [Size], points: [PointNow]) -> Text {
+  " {side.label}: {positions.map(i => points[i].point.name).join(", ")}. {side.risk}"
+}
+
+fn point_line(row: PointNow) -> Text {
+  name = one_line(row.point.name)
+  :reporting(seen) = row.condition else return "{name}: unknown."
+  "{name}: ice {seen.ice.name}, water {seen.water.name}, seen {alaska_time.fixed_text(seen.seen_at)}."
+}
+
+// The other control characters go too, since a clipboard may end its text at a zero byte.
+fn one_line(text: Str) -> Text {
+  unicode.split_where(text.replace("\r\n", "\n"), is_break_or_control).join(" ")
+}
+
+fn is_break_or_control(c: Char) -> Bool {
+  c < ' ' or c is '\u{7f}'..='\u{9f}' | '\u{2028}' | '\u{2029}'
+}

@@ -1,0 +1,276 @@
+// Every word that "Copy as text" can copy. Before you change one, ask whether it could be read as
+// "safe".
+import calls { Edit }
+import test_tabs { BrowserTab, css, open_blank_tab, open_tab }
+import time
+import server/scenarios { TestClient, becomes_true, move_clock }
+import ../../share/places { Point }
+import ../../share/sightings { Water }
+import ../account { sign_in_by_form }
+import ../helpers { TestRiver }
+import ../main { play }
+import ../reports { NewReport }
+import ../river
+
+with scenarios, test_tabs
+
+const address = "https://page.test/"
+
+const foot = "These are people's own sightings, and not a forecast. The National Weather Service issues official flood warnings. In an emergency, call 911."
+
+const jam_at_kalskag = """
+  Kuskokwim, as of May 4, 3:04 PM Alaska time.
+
+  Possible jam between Kalskag and Tuluksak. Just above: Kalskag. Water may back up. Just below: Tuluksak. A surge may come if it lets go.
+
+  Aniak: unknown.
+  Kalskag: ice moving, water rising, seen May 4, 2:10 PM.
+  Bluff: unknown.
+  Tuluksak: ice solid, water falling, seen May 4, 1:30 PM.
+  Bethel: unknown.
+
+  For the latest, see {address}
+
+  {foot}
+  """
+
+const too_few = "Too few points are reporting to tell where a jam may be."
+
+const silence_below_kalskag =
+  "Water is rising at Kalskag, and there's no word from Bluff, Tuluksak, Bethel."
+
+// It's 3:04 PM on May 4 in Alaska, and Ann reports for every point.
+type Kuskokwim { river: TestRiver, ann: TestClient }
+
+fn Kuskokwim.new() -> Kuskokwim {
+  move_clock(on_may_4("15:04") - Clock.now())
+  test_river = TestRiver()
+  _ = test_river.cora.send(Server.river.rename(Edit.of("The river", "Kuskokwim")))
+  Kuskokwim {
+    river: test_river,
+    ann: test_river.observer("ann", ["Aniak", "Kalskag", "Bluff", "Tuluksak", "Bethel"]).0,
+  }
+}
+
+fn on_may_4(clock: Str) -> Moment { time.parse("2027-05-04T{clock}:00-08:00") else never }
+
+fn Kuskokwim.report(self, name: Str, water: Water, ago: Duration = 0s) {
+  _ = @ann.send(@river.report(name, :solid, water, ago))
+}
+
+// Returns the id of Tuluksak's report.
+fn Kuskokwim.report_jam(self, at_kalskag: Str = "14:10", at_tuluksak: Str = "13:30") -> Text {
+  falling = NewReport {
+    point_id: @river.id("Tuluksak"),
+    ice: :solid,
+    water: :falling,
+    seen_at: on_may_4(at_tuluksak),
+    note: "The slough is nearly dry.",
+  }
+
+  id = @ann.send(Server.reports.send(falling))
+  _ = @ann.send(@river.report("Kalskag", :moving, :rising, Clock.now() - on_may_4(at_kalskag)))
+  id
+}
+
+fn copy_from(tab: BrowserTab) -> Text {
+  tab.set_clipboard("")
+  tab.click("Copy as text")
+  tab.copied() else never
+}
+
+fn paragraphs_from(tab: BrowserTab) -> List<Text> {
+  copy_from(tab).split_text("\n\n").list().map(it => Text(it))
+}
+
+// The paragraphs between the first line and the points.
+fn jams_from(tab: BrowserTab) -> List<Text> {
+  all = paragraphs_from(tab)
+  all[1..all.size - 3]
+}
+
+fn points_from(tab: BrowserTab) -> List<Text> {
+  all = paragraphs_from(tab)
+  all[all.size - 3].lines().map(it => Text(it))
+}
+
+test "a visitor copies the river, with no note, and is told so" {
+  play(() => {
+    _ = Kuskokwim().report_jam()
+    tab = open_tab("/")
+    expect not tab.is_visible("Copied.")
+    expect copy_from(tab) == jam_at_kalskag
+    expect tab.is_visible("Copied.")
+  })
+}
+
+test "after twelve hours every point is unknown, and the jam isn't ruled out" {
+  play(() => {
+    _ = Kuskokwim().report_jam("03:04", "03:04")
+    tab = open_tab("/")
+    expect jams_from(tab) == [
+      "Jam not ruled out between Aniak and Bethel. Just above: Aniak. Water may back up. Inside: Kalskag, Tuluksak. The jam may be on either side. Just below: Bethel. A surge may come if it lets go.",
+    ]
+    expect points_from(tab) == [
+      "Aniak: unknown.", "Kalskag: unknown.", "Bluff: unknown.", "Tuluksak: unknown.",
+      "Bethel: unknown.",
+    ]
+  })
+}
+
+test "each mark has a paragraph, which leaves out a side with no settlement" {
+  play(() => {
+    spring = Kuskokwim()
+    spring.river.change("Aniak", Point { name: "Aniak", mile: 0, kind: :lookout })
+    spring.report("Aniak", :rising)
+    spring.report("Kalskag", :falling)
+    spring.report("Bluff", :rising)
+    spring.report("Tuluksak", :falling)
+    expect jams_from(open_tab("/")) == [
+      "Possible jam between Aniak and Kalskag. Just below: Kalskag. A surge may come if it lets go.",
+      "Possible jam between Bluff and Tuluksak. Just above: Kalskag. Water may back up. Just below: Tuluksak. A surge may come if it lets go.",
+    ]
+  })
+}
+
+test "the marks go downstream, though the screen has the possible jam first" {
+  play(() => {
+    spring = Kuskokwim()
+    spring.river.change("Bethel", Point { name: "Bethel", mile: 140, kind: :lookout })
+    spring.report("Aniak", :rising, ago: 13h)
+    spring.report("Kalskag", :falling, ago: 13h)
+    spring.report("Bluff", :steady)
+    spring.report("Tuluksak", :rising)
+    spring.report("Bethel", :falling)
+    tab = open_tab("/")
+    expect tab.texts(css(".jam-card .kind")) == ["Possible jam", "Jam not ruled out"]
+    expect jams_from(tab) == [
+      "Jam not ruled out between Aniak and Bluff. Just above: Aniak. Water may back up. Inside: Kalskag. The jam may be on either side. Just below: Tuluksak. A surge may come if it lets go.",
+      "Possible jam between Tuluksak and Bethel. Just above: Tuluksak. Water may back up.",
+    ]
+  })
+}
+
+test "the words in place of marks, and the notices, are the screen's" {
+  set_time_limit(120s)
+  (at_kalskag, at_tuluksak, words) = each<(Water, Water?, List<Text>)>(
+    (:rising, none, [too_few, silence_below_kalskag]),
+    (:rising, :steady, ["Water is rising at Kalskag, and there's no word from Bluff."]),
+    (
+      :steady,
+      :steady,
+      ["The reports don't point to a jam at the moment. One can still form anywhere, at any time."],
+    ),
+    (
+      :rising,
+      :rising,
+      [
+        "Water is rising at Kalskag, and there's no word from Bluff.",
+        "Water is rising at Tuluksak, and there's no word from Bethel.",
+      ],
+    ),
+  )
+  play(() => {
+    spring = Kuskokwim()
+    spring.report("Kalskag", at_kalskag)
+    if at_tuluksak is some(water) { spring.report("Tuluksak", water) }
+    expect jams_from(open_tab("/")) == words
+  })
+}
+
+test "a coordinator in New York, looking at last week, copies the present as it changes" {
+  set_time_limit(120s)
+  play(() => {
+    spring = Kuskokwim()
+    from_tuluksak = spring.report_jam()
+    tab = open_blank_tab()
+    tab.set_time_zone("America/New_York")
+    tab.visit("/report")
+    sign_in_by_form(tab, "cora", "a-password")
+    tab.click("River")
+    tab.click("7 days")
+    tab.click("Earlier")
+    expect tab.address().contains("until=2027-04-27")
+    expect copy_from(tab) == jam_at_kalskag
+
+    spring.river.cora.send(Server.reports.withdraw(from_tuluksak))
+    expect becomes_true(3s, () => tab.is_visible(too_few))
+    expect jams_from(tab) == [too_few, silence_below_kalskag]
+    expect points_from(tab)[3] == "Tuluksak: unknown."
+  })
+}
+
+test "the device's language makes no difference" {
+  set_time_limit(120s)
+  language = each("en-GB", "en-CA", "th-TH")
+  play(() => {
+    _ = Kuskokwim().report_jam()
+    tab = open_blank_tab()
+    tab.set_language(language)
+    tab.visit("/")
+    expect copy_from(tab) == jam_at_kalskag
+  })
+}
+
+test "noon, midnight and winter are written in Alaska time too" {
+  set_time_limit(120s)
+  (at, written) = each(
+    ("2027-09-30T20:00:00Z", "Sep 30, 12:00 PM"),
+    ("2027-06-01T08:05:00Z", "Jun 1, 12:05 AM"),
+    ("2028-01-01T08:59:00Z", "Dec 31, 11:59 PM"),
+  )
+  play(() => {
+    move_clock((time.parse(at) else never) - Clock.now())
+    _ = TestRiver()
+    expect paragraphs_from(open_tab("/"))[0] == "The river, as of {written} Alaska time."
+  })
+}
+
+test "a tab or a line break in a name becomes a space, wherever the name is" {
+  set_time_limit(120s)
+  gap = each("\t", "\n", "\r\n", "\u{85}", "\u{2028}", "\u{0}")
+  play(() => {
+    spring = Kuskokwim()
+    _ = spring.river.cora.send(Server.river.rename(Edit.of("Kuskokwim", "Kusko{gap}kwim")))
+    spring.river.change("Kalskag", Point { name: "Kal{gap}skag", mile: 30 })
+    spring.report("Aniak", :rising)
+    spring.report("Kalskag", :falling)
+    spring.report("Tuluksak", :rising)
+    spring.river.change("Bethel", Point { name: "Beth{gap}el", mile: 140 })
+    expect paragraphs_from(open_tab("/"))[..4] == [
+      "Kusko kwim, as of May 4, 3:04 PM Alaska time.",
+      "Possible jam between Aniak and Kal skag. Just above: Aniak. Water may back up. Just below: Kal skag. A surge may come if it lets go.",
+      "Water is rising at Tuluksak, and there's no word from Beth el.",
+      """
+        Aniak: ice solid, water rising, seen May 4, 3:04 PM.
+        Kal skag: ice solid, water falling, seen May 4, 3:04 PM.
+        Bluff: unknown.
+        Tuluksak: ice solid, water rising, seen May 4, 3:04 PM.
+        Beth el: unknown.
+        """,
+    ]
+  })
+}
+
+test "a page that has lost touch copies what it shows, with that time" {
+  play(() => {
+    spring = Kuskokwim()
+    from_tuluksak = spring.report_jam()
+    tab = open_tab("/")
+    tab.set_network(:offline)
+    spring.river.cora.send(Server.reports.withdraw(from_tuluksak))
+    move_clock(1h)
+    expect copy_from(tab) == jam_at_kalskag
+  })
+}
+
+test "the button is only on the river's screen, and only once a point is listed" {
+  play(() => {
+    tab = open_tab("/")
+    expect not tab.is_visible("Copy as text")
+    aniak = TestRiver().id("Aniak")
+    expect becomes_true(3s, () => tab.is_visible("Copy as text"))
+    tab.visit("/at/{aniak}")
+    expect not tab.is_visible("Copy as text")
+  })
+}
