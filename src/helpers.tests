@@ -1,6 +1,8 @@
 // What the scenes share.
 import calls { Edit, ExportCall }
-import server/scenarios { TestClient }
+import test_server
+import test_tabs { BrowserTab }
+import server/scenarios { TestClient, wait }
 import ../share/places { ListedPoint, Point }
 import ../share/sightings { Ice, Water }
 import ./assignments
@@ -57,4 +59,15 @@ pub fn TestRiver.report(
 ) -> ExportCall<Text> {
   seen_at = if ago == 0s { none } else { some(Clock.now() - ago) }
   Server.reports.send(NewReport { point_id: @id(name), ice, water, seen_at })
+}
+
+// From now on this query fails, and the rest get through.
+pub fn lose_only(tab: BrowserTab, query: Str) {
+  tab.set_network(:lost_request(test_server.every_time), only: "/_calls/{query}")
+
+  // Changes to every query come in one reply, which only leaves out one that the page has asked for
+  // afresh, and given up on.
+  tab.hide()
+  tab.show()
+  wait(10s)
 }

@@ -21,9 +21,11 @@ pub PointNow is fields.Fields
 
 pub data Warning { mark: Mark, settlements: Settlements }
 
-// The positions in a warning or a notice are in `points`.
+// The positions in a warning or a notice are in `points`. `is_practice` comes with the reports that
+// it's about, since a page's other queries can be older or newer than this one.
 pub data Overview {
   as_of: Moment,
+  is_practice: Bool,
   points: List<PointNow>,
   warnings: List<Warning>,
   notices: List<Notice>,
@@ -52,6 +54,7 @@ export query current(db: State, now: Now) -> Overview by anyone {
   present = frames[frames.size - 1]
   shown = Overview {
     as_of,
+    is_practice: db.is_practice,
     points: List.filled_by(listed.size, i => PointNow {
       id: listed[i].id,
       point: listed[i].point,

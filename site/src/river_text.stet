@@ -1,6 +1,6 @@
 // The river's present state as plain text, to read out on the radio or to forward.
 import unicode
-import ../../share/wording { Side, fine_print, mark_label }
+import ../../share/wording { Side, fine_print, mark_label, practice_detail, practice_title }
 import ../../src/overview { Overview, PointNow, Warning }
 import ./alaska_time
 import ./warnings { notice_text, words_in_place_of_marks }
@@ -11,6 +11,9 @@ pub fn of(river_name: Str, now: Overview, address: Str) -> Text {
   ]
   paragraphs += about_jams(now)
   paragraphs += [now.points.map(point_line).join("\n"), "For the latest, see {address}", fine_print]
+
+  // The text leaves the page's banner behind, and a made-up jam mustn't pass for a real one.
+  if now.is_practice { paragraphs.insert(0, "{practice_title} {practice_detail}") }
   paragraphs.join("\n\n")
 }
 

@@ -6,9 +6,10 @@ import time
 import server/scenarios { TestClient, becomes_true, move_clock }
 import ../../share/places { Point }
 import ../../share/sightings { Water }
-import ../account { sign_in_by_form }
-import ../helpers { TestRiver }
+import ../account { sign_in_by_form, signed_in }
+import ../helpers { TestRiver, lose_only }
 import ../main { play }
+import ../practice
 import ../reports { NewReport }
 import ../river
 
@@ -272,5 +273,36 @@ test "the button is only on the river's screen, and only once a point is listed"
     expect becomes_true(3s, () => tab.is_visible("Copy as text"))
     tab.visit("/at/{aniak}")
     expect not tab.is_visible("Copy as text")
+  })
+}
+
+const practice_words =
+  "This is a practice. The reports are made up, and say nothing about the real river."
+
+test "a practice's text begins by saying so, and the real river's after it doesn't" {
+  set_time_limit(120s)
+  play(() => {
+    admin = signed_in("admin")
+    admin.send(Server.practice.start())
+    tab = open_tab("/")
+    expect paragraphs_from(tab)[..2]
+      == [practice_words, "The river, as of Mar 1, 12:00 AM Alaska time."]
+
+    admin.send(Server.practice.end())
+    _ = TestRiver()
+    expect becomes_true(3s, () => tab.is_visible(too_few))
+    expect paragraphs_from(tab)[0] == "The river, as of Mar 1, 12:00 AM Alaska time."
+  })
+}
+
+test "a made-up jam's text says so, even if the page's banner has missed the news" {
+  set_time_limit(120s)
+  play(() => {
+    tab = open_tab("/")
+    lose_only(tab, "practice/is_on")
+    signed_in("admin").send(Server.practice.start())
+    expect becomes_true(1m, () => tab.count(css(".jam-card")) == 1)
+    expect not tab.is_visible("This is a practice.")
+    expect paragraphs_from(tab)[0] == practice_words
   })
 }

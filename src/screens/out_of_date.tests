@@ -1,8 +1,7 @@
 // A page that has had no news of the river for five minutes says so.
-import test_server
 import test_tabs { BrowserTab, css, open_tab, role }
 import server/scenarios { becomes_true, move_clock, wait }
-import ../helpers { TestRiver }
+import ../helpers { TestRiver, lose_only }
 import ../main { play }
 
 with scenarios, test_tabs
@@ -57,17 +56,6 @@ test "every screen says when it has had no news for five minutes, however those 
 
 fn let_pass(time: Duration, meanwhile: Meanwhile) {
   if meanwhile is :sleeping { move_clock(time) } else { wait(time) }
-}
-
-// From now on this query fails, and the rest get through.
-fn lose_only(tab: BrowserTab, query: Str) {
-  tab.set_network(:lost_request(test_server.every_time), only: "/_calls/{query}")
-
-  // Changes to every query come in one reply, which only leaves out one that the page has asked for
-  // afresh, and given up on.
-  tab.hide()
-  tab.show()
-  wait(10s)
 }
 
 fn alerts(tab: BrowserTab) -> List<Text> { tab.texts(css("main .alert.warning")) }
