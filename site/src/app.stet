@@ -2,6 +2,8 @@
 // import that file here.
 import calls { CallError }
 import site
+import ../../share/copier { Copier }
+import ./copy_as_text { BrowserCopier }
 import ./layout { Layout }
 import ./account_screen
 import ./log_screen
@@ -12,6 +14,8 @@ import ./report_screen
 import ./reset_screens
 import ./river_screen
 import ./sign_in { SignInForm }
+
+with Copier = BrowserCopier {}
 
 // The page's settings, which an ordinary app leaves as they are.
 const config = site.Config {}

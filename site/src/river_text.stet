@@ -7,7 +7,7 @@ import ./warnings { notice_text, words_in_place_of_marks }
 
 pub fn of(river_name: Str, now: Overview, address: Str) -> Text {
   var paragraphs: List<Text> = [
-    "{one_line(river_name)}, as of {alaska_time.fixed_text(now.as_of)} Alaska time."
+    "{one_line(river_name)}, as of {alaska_time.fixed_text(now.as_of)} Alaska time.",
   ]
   paragraphs += about_jams(now)
   paragraphs += [now.points.map(point_line).join("\n"), "For the latest, see {address}", fine_print]

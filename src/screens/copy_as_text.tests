@@ -3,7 +3,8 @@
 import calls { Edit }
 import test_tabs { BrowserTab, css, open_blank_tab, open_tab }
 import time
-import server/scenarios { TestClient, becomes_true, move_clock }
+import server/scenarios { TestClient, becomes_true, move_clock, wait }
+import ../../share/copier { Copier }
 import ../../share/places { Point }
 import ../../share/sightings { Water }
 import ../account { sign_in_by_form, signed_in }
@@ -304,5 +305,63 @@ test "a made-up jam's text says so, even if the page's banner has missed the new
     expect becomes_true(1m, () => tab.count(css(".jam-card")) == 1)
     expect not tab.is_visible("This is a practice.")
     expect paragraphs_from(tab)[0] == practice_words
+  })
+}
+
+type RefusingCopier {}
+
+RefusingCopier is Copier {
+  fn write(self, _text: Str) -> Copier.write { :refused }
+}
+
+const shown_text = css("textarea")
+
+test "if the browser won't copy, the page shows the same text, and doesn't say that it's copied"
+    with Copier = RefusingCopier {} {
+  play(() => {
+    _ = Kuskokwim().report_jam()
+    tab = open_tab("/")
+    tab.resize(360, 740)
+    tab.click("Copy as text")
+    expect tab.value(shown_text) == jam_at_kalskag and tab.is_focused(shown_text)
+    expect not tab.is_visible("Copied.") and not tab.overflows_horizontally(css("html"))
+    tab.click("Hide the text")
+    expect tab.count(shown_text) == 0
+  })
+}
+
+test "the text that's shown holds still until the next press, and brings the alert once it's old"
+    with Copier = RefusingCopier {} {
+  set_time_limit(120s)
+  play(() => {
+    spring = Kuskokwim()
+    from_tuluksak = spring.report_jam()
+    tab = open_tab("/")
+    tab.click("Copy as text")
+    spring.river.cora.send(Server.reports.withdraw(from_tuluksak))
+    wait(4m)
+    expect tab.is_visible(too_few) and tab.value(shown_text) == jam_at_kalskag
+    expect tab.count(css("main .alert.warning")) == 0
+    wait(70s)
+    expect tab.texts(css("main .alert.warning"))
+      == ["This page has had no news since May 4, 3:04 PM. The river may have changed."]
+
+    tab.click("Copy as text")
+    expect tab.value(shown_text)
+      .starts_with("Kuskokwim, as of May 4, 3:09 PM Alaska time.\n\n{too_few}")
+    expect tab.count(css("main .alert.warning")) == 0
+  })
+}
+
+test "a press that copies takes away the text that an earlier one showed"
+    with Copier = RefusingCopier {} {
+  play(() => {
+    _ = TestRiver()
+    tab = open_tab("/")
+    tab.click("Copy as text")
+    expect tab.count(shown_text) == 1
+    Copier.write.answer_next(:copied)
+    tab.click("Copy as text")
+    expect tab.is_visible("Copied.") and tab.count(shown_text) == 0
   })
 }

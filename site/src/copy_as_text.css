@@ -1,0 +1,3 @@
+/* It has a row of the header to itself. */
+.uncopied { display: grid; flex-basis: 100%; gap: .5rem }
+.uncopied > button { justify-self: start }
