@@ -82,4 +82,4 @@ Copying the river:
 - The text's marks go downstream, by their upper ends and then their lower ones, though the screen puts possible jams first. A side with no settlement is left out.
 - Its times are written as "May 4, 3:04 PM", whatever the device's language. Its address has the host at which the page was opened, and no choice of days.
 - A tab, a line break or any other control character in a name becomes one space.
-- The page then says "Copied." If the browser won't copy, it shows the text instead. That stays as it was at the press, until it's closed or the button is pressed again, so it brings the five-minute alert by its own age.
+- The page then says "Copied." If the browser won't copy, it shows the text instead. That stays as it was at the press, until it's hidden or the button is pressed again, so it brings the five-minute alert by its own age.

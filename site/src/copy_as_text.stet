@@ -30,7 +30,6 @@ pub view CopyAsText(river_name: Text, now: Overview) {
       toasts.show("Copied.")
     } else {
       @uncopied = Uncopied { text, as_of }
-      Window.focus("uncopied")
     }
   }
 
@@ -39,14 +38,8 @@ pub view CopyAsText(river_name: Text, now: Overview) {
     <ShowsRiver as_of={uncopied.as_of}/>
     <div class="uncopied">
       <label>
-        "This browser wouldn't copy. Select the text, and copy it by hand."
-        <textarea
-          id="uncopied"
-          readonly
-          rows="14"
-          data-never-store=""
-          value={uncopied.text}
-        ></textarea>
+        <span role="alert">"This browser wouldn't copy. Select the text, and copy it by hand."</span>
+        <textarea readonly rows="10" data-never-store="" value={uncopied.text}></textarea>
       </label>
       <button on.click={@uncopied = none}>"Hide the text"</button>
     </div>

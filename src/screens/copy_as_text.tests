@@ -323,7 +323,9 @@ test "if the browser won't copy, the page shows the same text, and doesn't say t
     tab = open_tab("/")
     tab.resize(360, 740)
     tab.click("Copy as text")
-    expect tab.value(shown_text) == jam_at_kalskag and tab.is_focused(shown_text)
+    expect tab.value(shown_text) == jam_at_kalskag
+    expect tab.is_visible("This browser wouldn't copy. Select the text, and copy it by hand.")
+    expect tab.bounding_box(css(".jam-card h2")).y < 700.0
     expect not tab.is_visible("Copied.") and not tab.overflows_horizontally(css("html"))
     tab.click("Hide the text")
     expect tab.count(shown_text) == 0
