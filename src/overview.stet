@@ -33,6 +33,7 @@ pub data Overview {
 
 export query current(db: State, now: Now) -> Overview by anyone {
   claim succeeds and 0s <= now - result.as_of < 1m
+  claim if succeeds { result.is_practice == db.is_practice }
   claim if succeeds { has_each_point_as_reported(db, result) }
   claim if succeeds {
     any histories: List<History> { has_warnings_from(db, histories, result) }

@@ -38,7 +38,9 @@ pub view CopyAsText(river_name: Text, now: Overview) {
     <ShowsRiver as_of={uncopied.as_of}/>
     <div class="uncopied">
       <label>
-        <span role="alert">"This browser wouldn't copy. Select the text, and copy it by hand."</span>
+        <span role="alert">
+          "This browser wouldn't copy. Select the text, and copy it by hand."
+        </span>
         <textarea readonly rows="10" data-never-store="" value={uncopied.text}></textarea>
       </label>
       <button on.click={@uncopied = none}>"Hide the text"</button>

@@ -6,19 +6,38 @@ import ./alaska_time
 import ./warnings { notice_text, words_in_place_of_marks }
 
 pub fn of(river_name: Str, now: Overview, address: Str) -> Text {
-  var paragraphs: List<Text> = [
-    "{one_line(river_name)}, as of {alaska_time.fixed_text(now.as_of)} Alaska time.",
-  ]
-  paragraphs += about_jams(now)
-  paragraphs += [now.points.map(point_line).join("\n"), "For the latest, see {address}", fine_print]
+  paragraphs_of(river_name, now, address).join("\n\n")
+}
+
+fn paragraphs_of(river_name: Str, now: Overview, address: Str) -> List<Text> {
+  claim if now.is_practice { result[0].starts_with("This is a practice.") }
+
+  // Between the river's name and the last three, there's just what's said about jams.
+  claim result[(if now.is_practice { 2 } else { 1 })..result.size - 3] == about_jams(now)
+
+  var paragraphs = List<Text>()
 
   // The text leaves the page's banner behind, and a made-up jam mustn't pass for a real one.
-  if now.is_practice { paragraphs.insert(0, "{practice_title} {practice_detail}") }
-  paragraphs.join("\n\n")
+  if now.is_practice { paragraphs.push("{practice_title} {practice_detail}") }
+  paragraphs.push("{one_line(river_name)}, as of {alaska_time.fixed_text(now.as_of)} Alaska time.")
+  paragraphs += about_jams(now)
+  paragraphs += [now.points.map(point_line).join("\n"), "For the latest, see {address}", fine_print]
+  paragraphs
 }
 
 // The screen has the possible jams first, and these go downstream.
 fn about_jams(now: Overview) -> List<Text> {
+  claim every it in now.warnings { result.has(one_line(mark_text(it, now.points))) }
+  claim every it in now.notices { result.has(one_line(notice_text(it, now.points))) }
+  claim every paragraph in result {
+    (any it in now.warnings { paragraph == one_line(mark_text(it, now.points)) })
+      or (any it in now.notices { paragraph == one_line(notice_text(it, now.points)) })
+      or words_in_place_of_marks(now) == paragraph
+  }
+
+  // Saying nothing about jams could be heard as saying that there are none.
+  claim not result.is_empty()
+
   downstream = now.warnings.sorted_by(it => (it.mark.bracket.upper, it.mark.bracket.lower))
   var paragraphs = downstream.map(it => one_line(mark_text(it, now.points)))
   if words_in_place_of_marks(now) is some(words) { paragraphs.push(words) }

@@ -21,6 +21,11 @@ pub view Warnings(now: Overview) {
 }
 
 pub fn words_in_place_of_marks(now: Overview) -> Text? {
+  // Nobody is told that the reports don't point to a jam while there's a mark or a notice.
+  claim if result is some(words) {
+    now.warnings.is_empty() and (now.notices.is_empty() or words.starts_with("Too few points"))
+  }
+
   if not now.warnings.is_empty() { return none }
   if now.points.count(row => row.condition is :reporting(_)) < 2 {
     return "Too few points are reporting to tell where a jam may be."
