@@ -1,7 +1,7 @@
 # Notes
 
 ## Open questions
-- Should text that's copied during a practice say so? The ticket's list of paragraphs has no such words, but made-up reports must never pass for real ones. So for now it begins with the banner's two sentences.
+None.
 
 ## Rules that must always hold
 Who may see and do what:
