@@ -1,8 +1,8 @@
 import tasks
 import test_tabs { role }
-import server/scenarios
+import server/scenarios { wait }
 import ./account { signed_in }
-import ./helpers { TestRiver }
+import ./helpers { TestRiver, lose_only }
 import ./main { play }
 import ./people { invited }
 
@@ -21,6 +21,27 @@ test "a coordinator assigns an observer, and takes them off again" with test_tab
     expect observers_at_aniak(river) == [ann_id]
     tab.press_in("Observers at Aniak", "backspace")
     expect observers_at_aniak(river).is_empty()
+  })
+}
+
+test "picking or removing Ann leaves Bo assigned, though the field has never heard of him"
+    with test_tabs {
+  set_time_limit(120s)
+  play(() => {
+    (river, (_, ann_id)) = (TestRiver(), invited("ann"))
+    tab = river.cora.open_tab("/points")
+    lose_only(tab, "people/list")
+    (bo, bo_id) = river.observer("bo", ["Aniak"])
+    wait(10s)
+    tab.type("Observers at Aniak", "ann")
+    tab.click(role(:option, "ann (ann@example.com)"))
+    wait(10s)
+    expect observers_at_aniak(river) == [bo_id, ann_id]
+
+    tab.press_in("Observers at Aniak", "backspace")
+    wait(10s)
+    expect observers_at_aniak(river) == [bo_id]
+    _ = bo.send(river.report("Aniak", :solid, :steady))
   })
 }
 
