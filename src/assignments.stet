@@ -19,6 +19,9 @@ export query list(_: Staff, db: State) -> List<Assignment> {
 
 // This and `remove` change one observer at a time, so that two coordinators can't undo each other.
 export mutation add(_: Staff, edit db: State, edit tx: Tx, point_id: Text, observer_id: Text) {
+  claim if succeeds { db.is_assigned(observer_id, point_id) }
+  claim if succeeds { has_only_changed(old db, db, point_id, observer_id) }
+
   var saved = points.find(db, point_id)
   member = tx.members.get(observer_id) else fail calls.not_found("That person has no account.")
   if member.disabled { fail calls.invalid("That person's account is disabled.") }
@@ -28,7 +31,18 @@ export mutation add(_: Staff, edit db: State, edit tx: Tx, point_id: Text, obser
 }
 
 export mutation remove(_: Staff, edit db: State, point_id: Text, observer_id: Text) {
+  claim succeeds and not db.is_assigned(observer_id, point_id)
+  claim has_only_changed(old db, db, point_id, observer_id)
+
   unassign(edit db, point_id, observer_id)
+}
+
+// The rules would let a coordinator's call change anyone's assignments.
+spec fn has_only_changed(before: State, after: State, point_id: Str, observer_id: Str) -> Bool {
+  every point: Text, person: Text {
+    (point == point_id and person == observer_id)
+      or after.is_assigned(person, point) == before.is_assigned(person, point)
+  }
 }
 
 pub fn unassign_everywhere(edit db: State, observer_id: Str) {

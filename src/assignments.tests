@@ -1,5 +1,5 @@
 import tasks
-import test_tabs { role }
+import test_tabs { in_row, role }
 import server/scenarios { wait }
 import ./account { signed_in }
 import ./helpers { TestRiver, lose_only }
@@ -42,6 +42,44 @@ test "picking or removing Ann leaves Bo assigned, though the field has never hea
     wait(10s)
     expect observers_at_aniak(river) == [bo_id]
     _ = bo.send(river.report("Aniak", :solid, :steady))
+  })
+}
+
+// Each point's name with each of its observers' ids.
+fn all_assignments(river: TestRiver) -> List<(Text, Text)> {
+  listed = river.cora.send(Server.assignments.list())
+  listed.flat_map(row => row.observer_ids.map(id => (Text(row.point.name), copy id))).sorted()
+}
+
+type Elsewhere = newcomer_assigned | member_assigned | observer_removed | observer_disabled
+
+test "however old the screen is, a pick or a removal changes that one assignment" with test_tabs {
+  set_time_limit(120s)
+  (lost, elsewhere) = (each<Str?>(none, "people/list", "assignments/list"), each(Elsewhere.all))
+  play(() => {
+    (river, ann_id, bo_id) = (TestRiver(), invited("ann").1, invited("bo").1)
+    (di_id, ed_id) =
+      (river.observer("di", ["Aniak", "Bethel"]).1, river.observer("ed", ["Aniak"]).1)
+    tab = river.cora.open_tab("/points")
+    if lost is some(query) { lose_only(tab, query) }
+    match elsewhere {
+      :newcomer_assigned => _ = river.observer("flo", ["Aniak", "Bethel"])
+      :member_assigned => river.cora.send(Server.assignments.add(river.id("Aniak"), bo_id))
+      :observer_removed => river.cora.send(Server.assignments.remove(river.id("Aniak"), ed_id))
+      :observer_disabled => river.cora.send(Server.people.set_disabled(ed_id, true))
+    }
+
+    wait(10s)
+    with_ann = (all_assignments(river) + [("Aniak", ann_id)]).sorted()
+    tab.type("Observers at Aniak", "ann")
+    tab.click(role(:option, "ann (ann@example.com)"))
+    wait(10s)
+    expect all_assignments(river) == with_ann
+
+    tab.press("escape")
+    tab.click(in_row("Aniak", "Remove: di (di@example.com)"))
+    wait(10s)
+    expect all_assignments(river) == with_ann.filter(it => it != ("Aniak", di_id))
   })
 }
 
