@@ -9,6 +9,7 @@ Who may see and do what:
 - **An observer** is anyone who has joined. They see what a visitor sees, and which points and reports are their own. They report only for the points that they're assigned to, and only in their own name. Anyone who is signed in may follow a settlement.
 - **A coordinator** names the river, lists its points, invites and assigns observers, and may withdraw any report. They see who made each report, who follows each settlement that a mark names, and how to reach them. To report, they have to be assigned like anyone else.
 - **An admin** is a coordinator who also gives out roles.
+- Nobody loses an assignment unless a coordinator removes that very one, or withdraws their invitation, or the point goes. Picking or removing one person changes no other assignment, however old the coordinator's screen is.
 
 Points and reports:
 - The points have one order down the river, so no two are at the same mile.

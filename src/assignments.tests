@@ -38,7 +38,7 @@ test "picking or removing Ann leaves Bo assigned, though the field has never hea
     wait(10s)
     expect observers_at_aniak(river) == [bo_id, ann_id]
 
-    tab.press_in("Observers at Aniak", "backspace")
+    tab.click("Remove: ann (ann@example.com)")
     wait(10s)
     expect observers_at_aniak(river) == [bo_id]
     _ = bo.send(river.report("Aniak", :solid, :steady))

@@ -12,14 +12,15 @@ pub view ObserverPicker(assignment: Assignment, everyone: [Person]) {
     .map(option_for)
     .filter(option => text_search.contains(option.label, @typed))
 
+  // This compares with what the field shows, which lacks any observer who is newer than `everyone`.
   fn save(options: [Option]) {
-    ids = options.map(option => option.value)
-    for id in ids {
-      if not assignment.observer_ids.has(id) { Server.assignments.add(assignment.id, id) }
+    (before, after) = (@chosen.map(option => option.value), options.map(option => option.value))
+    for id in after {
+      if not before.has(id) { Server.assignments.add(assignment.id, id) }
     }
 
-    for id in assignment.observer_ids {
-      if not ids.has(id) { Server.assignments.remove(assignment.id, id) }
+    for id in before {
+      if not after.has(id) { Server.assignments.remove(assignment.id, id) }
     }
   }
 
