@@ -64,6 +64,35 @@ test "looking back moves the diagram, but the warning above it stays in the pres
   })
 }
 
+// The field begins at Feb 26, 2027.
+fn open_last_day() -> BrowserTab {
+  _ = TestRiver()
+  tab = open_tab("/?days=1&until=2027-02-27T09:00:00Z")
+  tab.focus("Last day shown")
+  tab
+}
+
+fn press_digits(tab: BrowserTab, digits: Str, gap: Duration) {
+  for digit in digits.replace(" ", "").chars {
+    tab.press("{digit}")
+    wait(gap)
+  }
+}
+
+test "typing 05 04 2026 a key at a time gives May 4, 2026, at any speed" {
+  set_time_limit(120s)
+  gap = each(150ms, 400ms, 2s)
+  (digits, day, period) = each<(Str, Str, Str)>(
+    ("05 04 2026", "2026-05-04", "May 4, 2026, 12:00 AM to May 5, 12:00 AM"),
+    ("12 25 2026", "2026-12-25", "Dec 25, 2026, 12:00 AM to Dec 26, 12:00 AM"),
+  )
+  play(() => {
+    tab = open_last_day()
+    press_digits(tab, digits, gap)
+    expect tab.value("Last day shown") == day and tab.texts(css(".period")) == [period]
+  })
+}
+
 test "a half-typed year leaves the diagram alone, and an absurd address doesn't break it" {
   play(() => {
     report_a_breakup()
