@@ -1,4 +1,5 @@
 import test_tabs { BrowserTab, css, open_tab }
+import time
 import server/scenarios { wait }
 import ../helpers { TestRiver }
 import ../main { play }
@@ -90,6 +91,36 @@ test "typing 05 04 2026 a key at a time gives May 4, 2026, at any speed" {
     tab = open_last_day()
     press_digits(tab, digits, gap)
     expect tab.value("Last day shown") == day and tab.texts(css(".period")) == [period]
+  })
+}
+
+type DaysAgo = Int where -400 <= it <= 800
+type Gap = Int where 10 <= it <= 2000
+
+test "any date that's typed stays as typed, and is the last day shown unless it's still to come" (
+  days_ago: DaysAgo,
+  gap_ms: Gap,
+  begins_at_now: Bool,
+) {
+  set_time_limit(5m)
+  day = (time.Date.parse("2027-03-01") else never).plus_days(-days_ago) else never
+  play(() => {
+    tab = open_last_day()
+    if begins_at_now {
+      tab.click("Now")
+      tab.focus("Last day shown")
+    }
+
+    press_digits(tab, "{day.month.zero_pad(2)}{day.day.zero_pad(2)}{day.year}", 1ms * gap_ms)
+    wait(1s)
+    expect tab.value("Last day shown") == "{day}"
+    month = time.month_names[day.month - 1].first_bytes(3)
+    beginning = "{month} {day.day}, {day.year}, "
+    expect tab.has_text(css(".period"), if days_ago > 0 { beginning } else { "to now" })
+
+    // Once they've left the field, it agrees with the diagram.
+    tab.focus("1 day")
+    expect tab.value("Last day shown") == if days_ago > 0 { "{day}" } else { "2027-03-01" }
   })
 }
 
