@@ -59,6 +59,7 @@ Following and mail:
 - Notes are public. They're quoted only in tables of reports, as the observer's words, and never in the diagram or a warning.
 - Withdrawing a report hides its note, and can't be undone.
 - The diagram's past is drawn from all that's known now, so a late or withdrawn report changes it. The warnings above it are always for the present.
+- The diagram follows "Last day shown" as it's typed, and today or a later day makes it run "to now". The field keeps what was typed until the person leaves it, and then has the diagram's day.
 - The diagram's miles are to scale, except that close points are spread out so that their names can be read. Its front joins the times at which each point's ice was first seen to let go. Those are the same on every diagram, so a point whose ice first let go before the diagram begins is left off the front.
 - Ice lets go when it's seen moving or gone after being solid, or moving with no sighting in the thirty days before.
 - Thirty days separate breakups. Ice that lets go again sooner at a point, as after a jam, is still in the same one.

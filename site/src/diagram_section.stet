@@ -66,8 +66,11 @@ view Paging(shown: Timeline, now: Moment, edit until: Moment?) {
 
 view DayPicker(last_day: time.Date, on.pick: time.Date) {
   var typed: time.Date? = last_day
+  var is_typing = false
 
+  // A half-typed date may be after today, and following the diagram then would undo their keys.
   task follow {
+    run while not @is_typing
     restart on last_day
 
     @typed = last_day
@@ -78,6 +81,8 @@ view DayPicker(last_day: time.Date, on.pick: time.Date) {
     type="date"
     aria-label="Last day shown"
     value={edit @typed}
+    on.input={@is_typing = true}
+    on.blur={@is_typing = false}
     on.change={if @typed is some(day) and day.year >= 1000 { on.pick(day) }}
   />
 }

@@ -1,6 +1,7 @@
+import random
 import test_tabs { BrowserTab, css, open_tab }
 import time
-import server/scenarios { wait }
+import server/scenarios { move_clock, wait }
 import ../helpers { TestRiver }
 import ../main { play }
 
@@ -65,8 +66,9 @@ test "looking back moves the diagram, but the warning above it stays in the pres
   })
 }
 
-// The field begins at Feb 26, 2027.
+// It's noon on Mar 1, 2027, and the field begins at Feb 26.
 fn open_last_day() -> BrowserTab {
+  move_clock(12h)
   _ = TestRiver()
   tab = open_tab("/?days=1&until=2027-02-27T09:00:00Z")
   tab.focus("Last day shown")
@@ -94,33 +96,26 @@ test "typing 05 04 2026 a key at a time gives May 4, 2026, at any speed" {
   })
 }
 
-type DaysAgo = Int where -400 <= it <= 800
-type Gap = Int where 10 <= it <= 2000
-
-test "any date that's typed stays as typed, and is the last day shown unless it's still to come" (
-  days_ago: DaysAgo,
-  gap_ms: Gap,
-  begins_at_now: Bool,
-) {
+test "any date that's typed stays as typed, and is the last day shown unless it's still to come" {
   set_time_limit(5m)
-  day = (time.Date.parse("2027-03-01") else never).plus_days(-days_ago) else never
+  (today, seed) = (time.Date.parse("2027-03-01") else never, each(0..4))
   play(() => {
+    var rng = random.new(seed)
     tab = open_last_day()
-    if begins_at_now {
-      tab.click("Now")
+    for _ in 0..10 {
+      day = today.plus_days(rng.below(1200) - 800) else never
+      gap = 1ms * (10 + rng.below(2000))
+      press_digits(tab, "{day.month.zero_pad(2)}{day.day.zero_pad(2)}{day.year}", gap)
+      wait(1s)
+      expect tab.value("Last day shown") == "{day}"
+      beginning = "{time.month_names[day.month - 1].first_bytes(3)} {day.day}, {day.year}, "
+      expect tab.has_text(css(".period"), if day < today { beginning } else { "to now" })
+
+      // Once they've left the field, it agrees with the diagram.
+      tab.focus("1 day")
+      expect tab.value("Last day shown") == "{if day < today { day } else { today }}"
       tab.focus("Last day shown")
     }
-
-    press_digits(tab, "{day.month.zero_pad(2)}{day.day.zero_pad(2)}{day.year}", 1ms * gap_ms)
-    wait(1s)
-    expect tab.value("Last day shown") == "{day}"
-    month = time.month_names[day.month - 1].first_bytes(3)
-    beginning = "{month} {day.day}, {day.year}, "
-    expect tab.has_text(css(".period"), if days_ago > 0 { beginning } else { "to now" })
-
-    // Once they've left the field, it agrees with the diagram.
-    tab.focus("1 day")
-    expect tab.value("Last day shown") == if days_ago > 0 { "{day}" } else { "2027-03-01" }
   })
 }
 
