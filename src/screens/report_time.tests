@@ -1,0 +1,76 @@
+// The time of a report whose first try failed goes by the server's clock.
+import test_tabs { BrowserTab, css, open_tab }
+import time
+import server/scenarios { host, move_clock, wait }
+import ../helpers { TestRiver }
+import ../main { play }
+
+with scenarios, test_tabs
+
+fn set_clock(moment: Str) { move_clock((time.parse(moment) else never) - Clock.now()) }
+
+// A tab has the clock of the machine that its steps are taken on.
+fn on_phone(ahead_by: Duration, steps: fn()) {
+  (phone, now) = (host("phone"), Clock.now())
+  phone.move_clock(now + ahead_by - phone.run_function(() => Clock.now()))
+  phone.run_function(steps)
+}
+
+fn try_with_no_signal(tab: BrowserTab) {
+  tab.set_network(:offline)
+  tab.click("Moving")
+  tab.click("Rising")
+  tab.click("Send report")
+}
+
+test "a second try from a phone that's an hour wrong is saved at the right time, and marks the jam" {
+  set_time_limit(120s)
+  (ahead_by, is_reloaded) = (each(-1h, 1h), each(false, true))
+  play(() => {
+    set_clock("2027-03-01T12:00:00-09:00")
+    river = TestRiver()
+    (ann, _) = river.observer("ann", ["Kalskag"])
+    (bo, _) = river.observer("bo", ["Tuluksak"])
+    _ = ann.send(river.report("Kalskag", :solid, :steady, ago: 20m))
+    _ = bo.send(river.report("Tuluksak", :solid, :falling, ago: 20m))
+    on_phone(ahead_by, () => {
+      tab = ann.open_tab("/report")
+      try_with_no_signal(tab)
+      wait(30m)
+      expect tab.value("Alaska time") == "12:00"
+      tab.set_network(:ok)
+      if is_reloaded { tab.reload() }
+      expect tab.value("Alaska time") == "12:00"
+      tab.click("Send report")
+      expect tab.is_visible("Sent: ice moving, water rising.")
+      tab.close()
+    })
+
+    visitor = open_tab("/at/{river.id("Kalskag")}")
+    expect visitor.texts(css(".seen")) == ["Mar 1, 2027, 12:00 PM", "Mar 1, 2027, 11:40 AM"]
+    expect visitor.texts(css(".jam-card :is(.kind, h2)"))
+      == ["Possible jam", "Between Kalskag and Tuluksak"]
+  })
+}
+
+test "a second try in the hour that repeats is later than a report from that hour's first time" {
+  set_time_limit(120s)
+  play(() => {
+    set_clock("2027-11-07T01:45:00-08:00")
+    river = TestRiver()
+    (ann, _) = river.observer("ann", ["Kalskag"])
+    _ = ann.send(river.report("Kalskag", :solid, :steady))
+    move_clock(45m)
+    tab = ann.open_tab("/report")
+    try_with_no_signal(tab)
+    wait(1m)
+    tab.set_network(:ok)
+    expect tab.value("Alaska time") == "01:30"
+    tab.click("Send report")
+    tab.click("Log")
+    expect tab.texts(css("tbody tr")) == [
+      "Nov 7, 2027, 1:30 AM By ann Kalskag Mile 30 Moving Rising Withdraw",
+      "Nov 7, 2027, 1:45 AM By ann Kalskag Mile 30 Solid Steady Withdraw",
+    ]
+  })
+}
