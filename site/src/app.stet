@@ -7,6 +7,7 @@ import ./copy_as_text { BrowserCopier }
 import ./layout { Layout }
 import ./account_screen
 import ./log_screen
+import ./out_of_date
 import ./people_screen
 import ./place_screen
 import ./points_screen
@@ -14,6 +15,9 @@ import ./report_screen
 import ./reset_screens
 import ./river_screen
 import ./sign_in { SignInForm }
+
+// A device's clock may be wrong, so it's only for measuring the time since the server's was heard.
+claim never uses Clock.now except [out_of_date.Heard.new, out_of_date.Heard.time_now]
 
 with Copier = BrowserCopier {}
 

@@ -1,9 +1,11 @@
 // The time of a report whose first try failed goes by the server's clock.
 import test_tabs { BrowserTab, css, open_tab }
 import time
-import server/scenarios { host, move_clock, wait }
+import extra/data_table { Query }
+import server/scenarios { TestClient, host, main_host, move_clock, wait }
 import ../helpers { TestRiver }
 import ../main { play }
+import ../reports
 
 with scenarios, test_tabs
 
@@ -72,5 +74,73 @@ test "a second try in the hour that repeats is later than a report from that hou
       "Nov 7, 2027, 1:30 AM By ann Kalskag Mile 30 Moving Rising Withdraw",
       "Nov 7, 2027, 1:45 AM By ann Kalskag Mile 30 Solid Steady Withdraw",
     ]
+  })
+}
+
+type Timing = failed_try | failed_try_after_back | saw_it_earlier
+
+test "whatever the phone's clock says, a time that the form fills in is the server's minute" {
+  set_time_limit(120s)
+  (ahead_by, timing) = (each(-25h, 0s, 90s, 24h * 400), each(Timing.all))
+
+  // The page is opened late in a minute, and the second of these is in the hour that repeats.
+  (opened_at, seen_at, shown) = each<(Str, Str, Str)>(
+    ("2027-05-04T20:56:50-08:00", "2027-05-05T00:00:00-08:00", "2027-05-05 00:00"),
+    ("2027-11-06T23:26:50-08:00", "2027-11-07T01:30:00-09:00", "2027-11-07 01:30"),
+  )
+  play(() => {
+    set_clock(opened_at)
+    (ann, _) = TestRiver().observer("ann", ["Kalskag"])
+    on_phone(ahead_by, () => {
+      tab = ann.open_tab("/report")
+      if timing is :failed_try_after_back { tab.click("Log") }
+      tab.set_network(:offline)
+      wait(3m + 20s)
+      if timing is :failed_try_after_back { tab.back() }
+      sleep_for(3h)
+      tab.click("Moving")
+      tab.click("Rising")
+      tab.click(if timing is :saw_it_earlier { "I saw it earlier" } else { "Send report" })
+      wait(1m)
+      sleep_for(2h)
+      tab.set_network(:ok)
+      tab.reload()
+      expect "{tab.value("Day seen")} {tab.value("Alaska time")}" == shown
+      tab.click("Send report")
+    })
+
+    expect times_saved(ann) == [time.parse(seen_at) else never]
+  })
+}
+
+// A sleeping phone's timers stand still, while its clock and the server's go on.
+fn sleep_for(length: Duration) {
+  main_host().move_clock(length)
+  host("phone").move_clock(length)
+}
+
+fn times_saved(client: TestClient) -> List<Moment> {
+  client.send(Server.reports.log(none, Query {})).rows.map(it => it.sighting.seen_at)
+}
+
+test "a time that's typed over the form's own is taken as typed" {
+  set_time_limit(120s)
+  (typed, seen_at) = each<(Str, Str)>(
+    ("00:40", "2027-11-07T00:40:00-08:00"),
+    ("01:20", "2027-11-07T01:20:00-08:00"),  // A time that repeats is taken the first time.
+  )
+  play(() => {
+    set_clock("2027-11-07T01:30:00-09:00")
+    (ann, _) = TestRiver().observer("ann", ["Kalskag"])
+    on_phone(-1h, () => {
+      tab = ann.open_tab("/report")
+      try_with_no_signal(tab)
+      wait(1m)
+      tab.type("Alaska time", typed)
+      tab.set_network(:ok)
+      tab.click("Send report")
+    })
+
+    expect times_saved(ann) == [time.parse(seen_at) else never]
   })
 }
