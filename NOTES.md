@@ -46,7 +46,8 @@ Following and mail:
 - A point is a settlement or a lookout, and only settlements are named as above, inside or below. A settlement with no observer is still listed as a point, and is always unknown.
 - No two points have the same name. A point keeps its reports if it's renamed or moved.
 - Sightings are timed to the minute, and may be reported up to a week late. Of two for the same point and minute, the one sent later counts.
-- "Just now" goes by the server's clock. If such a report isn't known to be saved, for any reason, the form keeps the time of that try. That time is by the device's clock, so the form shows it, and the observer can change it.
+- "Just now" goes by the server's clock. If such a report isn't known to be saved, for any reason, the form keeps the time of that try. That's the server's time as the page last heard it, plus what has passed on the device since. The form shows it, and the observer can change it. "I saw it earlier" starts from the same clock.
+- In the hour that repeats as daylight time ends, a time that the form filled in keeps its own moment, and one that's typed is taken the first time round.
 - A report that hasn't been sent stays on the observer's device until they send it or discard it, and is never sent without them. It keeps its time if they gave one or pressed Send, and otherwise still says "just now".
 - A report stays with the point that it was begun for. If its observer is taken off that point, the form asks where it's for.
 - A report over the limit is refused with "You've sent 150 reports for this point in 24 hours. Call a coordinator." It stays in the form, like any unsent report. A report stops counting exactly 24 hours after it was sent.

@@ -3,23 +3,26 @@
 import calls { CallError }
 import site
 import ../../share/copier { Copier }
+import ../../share/device_clock { DeviceClock }
 import ./copy_as_text { BrowserCopier }
 import ./layout { Layout }
 import ./account_screen
 import ./log_screen
-import ./out_of_date
 import ./people_screen
 import ./place_screen
 import ./points_screen
 import ./report_screen
 import ./reset_screens
 import ./river_screen
+import ./server_clock { BrowserClock, Heard }
 import ./sign_in { SignInForm }
 
 // A device's clock may be wrong, so it's only for measuring the time since the server's was heard.
-claim never uses Clock.now except [out_of_date.Heard.new, out_of_date.Heard.time_now]
+claim never uses DeviceClock.now except [Heard.new, Heard.time_now]
+claim never uses Clock.now except [BrowserClock.now]
 
 with Copier = BrowserCopier {}
+with DeviceClock = BrowserClock {}
 
 // The page's settings, which an ordinary app leaves as they are.
 const config = site.Config {}

@@ -10,6 +10,7 @@ import ../../src/practice
 import ../../src/river
 import ./out_of_date { OutOfDateAlert }
 import ./practice_controls { PracticeBanner }
+import ./server_clock { HearsTheMinute }
 import ./sign_in { SignInAgain }
 
 // Goes around every screen.
@@ -21,6 +22,7 @@ pub view Layout(children: view()) {
   task live { await Server.follow_changes() }
 
   <title>"Between Which Two Villages"</title>
+  <HearsTheMinute server_time={@server_time}/>
   if Server.session_ended { <SignInAgain/> }
 
   // An invisible screen keeps its typing and its scroll position.

@@ -1,6 +1,7 @@
 // Says when what's on the screen is five minutes old.
 import runs { on_exit }
 import ./alaska_time
+import ./server_clock { Heard }
 
 // The `as_of` of each `ShowsRiver` that's drawn.
 var shown_times: List<Moment> = []
@@ -19,18 +20,6 @@ pub view ShowsRiver(as_of: Moment) {
 
     await until false
   }
-}
-
-// A time that the server gave, and when the page heard it.
-data Heard { as_of: Moment, clock_at: Moment, timer_at: MonotonicTime }
-
-fn Heard.new(as_of: Moment) -> Heard {
-  Heard { as_of, clock_at: Clock.now(), timer_at: Clock.monotonic() }
-}
-
-// A timer stands still while the device sleeps, and a clock can be set back, so this asks both.
-fn Heard.time_now(self) -> Moment {
-  @as_of + max(Clock.now() - @clock_at, Clock.monotonic() - @timer_at)
 }
 
 // The server moves its times on every minute, so one that stands still has had no news.

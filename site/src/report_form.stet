@@ -9,14 +9,25 @@ import ../../src/reports { NewReport }
 import ./alaska_time
 import ./layout { Field }
 import ./readings { IceReading, WaterReading }
+import ./server_clock { AsksTheSecond }
 
 // `earlier` is none for a sighting that was made just now.
 data Entry { point_id: Text, ice: Ice, water: Water, earlier: AlaskaTime?, note: Note = "" }
 
-data AlaskaTime { day: time.Date, clock: time.TimeOfDay }
+// `filled_in_ms` is the moment that the form put in the fields. They alone can't say which that was
+// in the hour that repeats as daylight time ends.
+data AlaskaTime { day: time.Date, clock: time.TimeOfDay, filled_in_ms: Int? = none }
 
 fn AlaskaTime.new(at: Moment) -> AlaskaTime {
-  AlaskaTime { day: alaska_time.day_of(at), clock: alaska_time.clock_at(at) }
+  AlaskaTime { day: alaska_time.day_of(at), clock: alaska_time.clock_at(at), filled_in_ms: at.ms() }
+}
+
+fn AlaskaTime.moment(self) -> Moment {
+  if @filled_in_ms is some(ms) and Moment.checked_from_ms(ms) is some(at) and self == AlaskaTime(at) {
+    return at
+  }
+
+  alaska_time.moment_at(@day, @clock)
 }
 
 pub view ReportForm(points: [ListedPoint]) {
@@ -27,14 +38,15 @@ pub view ReportForm(points: [ListedPoint]) {
 
   fn send(entry: Entry) {
     Entry { point_id, ice, water, earlier, note } = entry
-    seen_at = earlier.map(it => alaska_time.moment_at(it.day, it.clock))
+    seen_at = earlier.map(it => it.moment())
 
     // If this try fails, the next may be hours away, and by then "just now" would be wrong.
-    if earlier is none { @draft.earlier.set(AlaskaTime(Clock.now())) }
+    if earlier is none { @draft.earlier.set(AlaskaTime(server_clock.now())) }
     _ = await Server.reports.send(NewReport { point_id, ice, water, seen_at, note })
     toasts.show("Sent: ice {ice.name}, water {water.name}.")
   }
 
+  <AsksTheSecond/>
   <form
     edits={edit @draft}
     key={1}
@@ -121,7 +133,7 @@ view WhenSeen(edit earlier: Draft<AlaskaTime?>) {
   } else {
     <p>
       <strong>"Seen just now. "</strong>
-      <button type="button" class="link" on.click={@earlier.set(AlaskaTime(Clock.now()))}>
+      <button type="button" class="link" on.click={@earlier.set(AlaskaTime(server_clock.now()))}>
         "I saw it earlier"
       </button>
     </p>

@@ -2,7 +2,8 @@
 import test_tabs { BrowserTab, css, open_tab }
 import time
 import extra/data_table { Query }
-import server/scenarios { TestClient, host, main_host, move_clock, wait }
+import server/scenarios { TestClient, move_clock, wait }
+import ../../share/device_clock { DeviceClock }
 import ../helpers { TestRiver }
 import ../main { play }
 import ../reports
@@ -11,11 +12,10 @@ with scenarios, test_tabs
 
 fn set_clock(moment: Str) { move_clock((time.parse(moment) else never) - Clock.now()) }
 
-// A tab has the clock of the machine that its steps are taken on.
-fn on_phone(ahead_by: Duration, steps: fn()) {
-  (phone, now) = (host("phone"), Clock.now())
-  phone.move_clock(now + ahead_by - phone.run_function(() => Clock.now()))
-  phone.run_function(steps)
+data WrongClock { ahead_by: Duration }
+
+WrongClock is DeviceClock {
+  fn now(self) -> Moment { Clock.now() + @ahead_by }
 }
 
 fn try_with_no_signal(tab: BrowserTab) {
@@ -25,9 +25,10 @@ fn try_with_no_signal(tab: BrowserTab) {
   tab.click("Send report")
 }
 
-test "a second try from a phone that's an hour wrong is saved at the right time, and marks the jam" {
+test "a second try from a phone that's an hour wrong is saved at the right time, and marks the jam"
+    with DeviceClock = WrongClock { ahead_by: each(-1h, 1h) } {
   set_time_limit(120s)
-  (ahead_by, is_reloaded) = (each(-1h, 1h), each(false, true))
+  is_reloaded = each(false, true)
   play(() => {
     set_clock("2027-03-01T12:00:00-09:00")
     river = TestRiver()
@@ -35,18 +36,16 @@ test "a second try from a phone that's an hour wrong is saved at the right time,
     (bo, _) = river.observer("bo", ["Tuluksak"])
     _ = ann.send(river.report("Kalskag", :solid, :steady, ago: 20m))
     _ = bo.send(river.report("Tuluksak", :solid, :falling, ago: 20m))
-    on_phone(ahead_by, () => {
-      tab = ann.open_tab("/report")
-      try_with_no_signal(tab)
-      wait(30m)
-      expect tab.value("Alaska time") == "12:00"
-      tab.set_network(:ok)
-      if is_reloaded { tab.reload() }
-      expect tab.value("Alaska time") == "12:00"
-      tab.click("Send report")
-      expect tab.is_visible("Sent: ice moving, water rising.")
-      tab.close()
-    })
+    tab = ann.open_tab("/report")
+    try_with_no_signal(tab)
+    wait(1m)
+    move_clock(29m)
+    expect tab.value("Alaska time") == "12:00"
+    tab.set_network(:ok)
+    if is_reloaded { tab.reload() }
+    expect tab.value("Alaska time") == "12:00"
+    tab.click("Send report")
+    expect tab.is_visible("Sent: ice moving, water rising.")
 
     visitor = open_tab("/at/{river.id("Kalskag")}")
     expect visitor.texts(css(".seen")) == ["Mar 1, 2027, 12:00 PM", "Mar 1, 2027, 11:40 AM"]
@@ -79,9 +78,10 @@ test "a second try in the hour that repeats is later than a report from that hou
 
 type Timing = failed_try | failed_try_after_back | saw_it_earlier
 
-test "whatever the phone's clock says, a time that the form fills in is the server's minute" {
+test "whatever the phone's clock says, a time that the form fills in is the server's minute"
+    with DeviceClock = WrongClock { ahead_by: each(-25h, 0s, 90s, 24h * 400) } {
   set_time_limit(120s)
-  (ahead_by, timing) = (each(-25h, 0s, 90s, 24h * 400), each(Timing.all))
+  timing = each(Timing.all)
 
   // The page is opened late in a minute, and the second of these is in the hour that repeats.
   (opened_at, seen_at, shown) = each<(Str, Str, Str)>(
@@ -91,39 +91,31 @@ test "whatever the phone's clock says, a time that the form fills in is the serv
   play(() => {
     set_clock(opened_at)
     (ann, _) = TestRiver().observer("ann", ["Kalskag"])
-    on_phone(ahead_by, () => {
-      tab = ann.open_tab("/report")
-      if timing is :failed_try_after_back { tab.click("Log") }
-      tab.set_network(:offline)
-      wait(3m + 20s)
-      if timing is :failed_try_after_back { tab.back() }
-      sleep_for(3h)
-      tab.click("Moving")
-      tab.click("Rising")
-      tab.click(if timing is :saw_it_earlier { "I saw it earlier" } else { "Send report" })
-      wait(1m)
-      sleep_for(2h)
-      tab.set_network(:ok)
-      tab.reload()
-      expect "{tab.value("Day seen")} {tab.value("Alaska time")}" == shown
-      tab.click("Send report")
-    })
-
+    tab = ann.open_tab("/report")
+    if timing is :failed_try_after_back { tab.click("Log") }
+    tab.set_network(:offline)
+    wait(3m + 20s)
+    if timing is :failed_try_after_back { tab.back() }
+    move_clock(3h)
+    tab.click("Moving")
+    tab.click("Rising")
+    tab.click(if timing is :saw_it_earlier { "I saw it earlier" } else { "Send report" })
+    wait(1m)
+    move_clock(2h)
+    tab.set_network(:ok)
+    tab.reload()
+    expect "{tab.value("Day seen")} {tab.value("Alaska time")}" == shown
+    tab.click("Send report")
     expect times_saved(ann) == [time.parse(seen_at) else never]
   })
-}
-
-// A sleeping phone's timers stand still, while its clock and the server's go on.
-fn sleep_for(length: Duration) {
-  main_host().move_clock(length)
-  host("phone").move_clock(length)
 }
 
 fn times_saved(client: TestClient) -> List<Moment> {
   client.send(Server.reports.log(none, Query {})).rows.map(it => it.sighting.seen_at)
 }
 
-test "a time that's typed over the form's own is taken as typed" {
+test "a time that's typed over the form's own is taken as typed"
+    with DeviceClock = WrongClock { ahead_by: -1h } {
   set_time_limit(120s)
   (typed, seen_at) = each<(Str, Str)>(
     ("00:40", "2027-11-07T00:40:00-08:00"),
@@ -132,15 +124,12 @@ test "a time that's typed over the form's own is taken as typed" {
   play(() => {
     set_clock("2027-11-07T01:30:00-09:00")
     (ann, _) = TestRiver().observer("ann", ["Kalskag"])
-    on_phone(-1h, () => {
-      tab = ann.open_tab("/report")
-      try_with_no_signal(tab)
-      wait(1m)
-      tab.type("Alaska time", typed)
-      tab.set_network(:ok)
-      tab.click("Send report")
-    })
-
+    tab = ann.open_tab("/report")
+    try_with_no_signal(tab)
+    wait(1m)
+    tab.type("Alaska time", typed)
+    tab.set_network(:ok)
+    tab.click("Send report")
     expect times_saved(ann) == [time.parse(seen_at) else never]
   })
 }
