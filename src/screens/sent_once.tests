@@ -39,3 +39,78 @@ test "a sighting that's made just now is saved, though it's like one whose repli
       == if is_new { ["Possible jam", "Between Kalskag and Tuluksak"] } else { [] }
   })
 }
+
+type FirstTry = saved | lost | no_signal
+
+type NextStep =
+  | nothing
+  | reload
+  | just_now
+  | just_now_and_reload
+  | other_water
+  | other_water_and_back
+  | other_time
+  | add_note
+
+test "whatever follows a failed try, once the page says Sent each sighting is saved once" {
+  set_time_limit(120s)
+  (first_try, next_step) = (each(FirstTry.all), each(NextStep.all))
+
+  // The page itself only knows a repeated call for 23 hours.
+  (gap, later) =
+    each<(Duration, Str)>((10m, "Mar 1, 2027, 12:13 AM"), (30h, "Mar 2, 2027, 6:03 AM"))
+  play(() => {
+    tab = TestRiver().observer("ann", ["Kalskag"]).0.open_tab("/report")
+    try_for_three_minutes(tab, match first_try {
+      :saved => :lost_reply(test_server.every_time)
+      :lost => :lost_request(test_server.every_time)
+      :no_signal => :offline
+    })
+
+    move_clock(gap)
+    wait(20s)
+    take_step(tab, next_step)
+    tab.click("Send report")
+
+    // If there may have been an earlier report of this sighting, the page can say so first.
+    if next_step is not :just_now | :just_now_and_reload and not says_sent(tab) {
+      wait(1s)
+      tab.click("Send report")
+    }
+
+    expect says_sent(tab) and tab.count(css("[role=alert]")) == 0
+    first = "Mar 1, 2027, 12:00 AM Moving Rising"
+    sent = match next_step {
+      :nothing | :reload | :other_water_and_back => first
+      :just_now | :just_now_and_reload => "{later} Moving Rising"
+      :other_water => "Mar 1, 2027, 12:00 AM Moving Steady"
+      :other_time => "Mar 1, 2027, 12:02 AM Moving Rising"
+      :add_note => "{first} Over the ramp"
+    }
+
+    expect logged() == if first_try is :saved and sent != first { [sent, first] } else { [sent] }
+  })
+}
+
+fn take_step(tab: BrowserTab, step: NextStep) {
+  if step is :just_now | :just_now_and_reload { tab.click("I saw it just now") }
+  if step is :other_water | :other_water_and_back { tab.click("Steady") }
+  if step is :other_water_and_back { tab.click("Rising") }
+  if step is :other_time { tab.type("Alaska time", "00:02") }
+  if step is :add_note { tab.type("Note", "Over the ramp") }
+  if step is :reload | :just_now_and_reload {
+    tab.reload()
+    wait(20s)
+
+    // An observer can't be expected to know.
+    if tab.is_visible("It wasn't saved") { tab.click("It wasn't saved") }
+  }
+}
+
+fn says_sent(tab: BrowserTab) -> Bool { tab.has_text(css("body"), "Sent: ice moving") }
+
+// Each report's time, ice, water and note, starting with the one that counts.
+fn logged() -> List<Text> {
+  cells = open_tab("/log", browser: "visitor").texts(css("tbody :is(.seen, .reading, q)"))
+  cells.join(" ").split_text("Mar ").list()[1..].map(row => "Mar {row.trim()}")
+}
