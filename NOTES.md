@@ -15,6 +15,7 @@ Points and reports:
 - The points have one order down the river, so no two are at the same mile.
 - Reports are ordered by when the river was seen. One that arrives late never replaces a later sighting.
 - Nobody reports what they haven't seen yet.
+- When the page says "Sent", that sighting is saved, exactly once.
 - A report is never edited or erased. A mistaken one is withdrawn, by a coordinator or by its observer while they're still assigned there, and then counts for nothing.
 - One person may send 150 reports for one point in any 24 hours, going by when they were sent. Withdrawn ones count, and refused ones don't. Nobody's reports use up anyone else's limit.
 - A point that has reports can't be removed.
@@ -48,6 +49,8 @@ Following and mail:
 - Sightings are timed to the minute, and may be reported up to a week late. Of two for the same point and minute, the one sent later counts.
 - "Just now" goes by the server's clock. If such a report isn't known to be saved, for any reason, the form keeps the time of that try. That's the server's time as the page last heard it, plus what has passed on the device since. The form shows it, and the observer can change it. "I saw it earlier" starts from the same clock.
 - In the hour that repeats as daylight time ends, a time that the form filled in keeps its own moment, and one that's typed is taken the first time round.
+- Sending the unchanged form again saves nothing new, however much later, and even if that report has been withdrawn. If the earlier try may have been saved, the page can stop one press to say so. A form whose point, ice, water, time or note has changed is another report, and the earlier one stays.
+- "I saw it just now" begins a new sighting, with what the form had.
 - A report that hasn't been sent stays on the observer's device until they send it or discard it, and is never sent without them. It keeps its time if they gave one or pressed Send, and otherwise still says "just now".
 - A report stays with the point that it was begun for. If its observer is taken off that point, the form asks where it's for.
 - A report over the limit is refused with "You've sent 150 reports for this point in 24 hours. Call a coordinator." It stays in the form, like any unsent report. A report stops counting exactly 24 hours after it was sent.

@@ -34,6 +34,7 @@ export mutation end(_: Staff, edit db: State) {
   if not db.is_practice { fail calls.invalid("The practice has already ended.") }
   db.is_practice = false
   db.reports.clear()
+  db.report_ids.clear()
   db.points.clear()
   db.follows.clear()
   db.paused_until.clear()

@@ -32,25 +32,49 @@ pub data NewReport {
   note: Note = "",
 }
 
-export mutation send(edit db: State, edit tx: Tx, report: NewReport) -> Text {
+// A form gives the same key with each try at one sighting, and another if the time is different.
+pub type SightingKey = Text where it.size <= 100
+
+// Returns the report's id. A try that repeats one that was saved returns that one's.
+export mutation send(
+  edit db: State,
+  edit tx: Tx,
+  report: NewReport,
+  key: SightingKey? = none,
+) -> Text {
   // The rules would all hold if a good report were refused, or saved as something else.
   spec when = report.seen_at else old tx.now
+  spec repeated = saved_already(old db, old tx.user_id, report, key)
   claim succeeds
-    == ((old db).is_assigned(old tx.user_id, report.point_id)
-      and 0s <= old tx.now - when <= 24h * 7
-      and own_recent_reports(old db, old tx.user_id, report.point_id, old tx.now) < 150)
+    == (repeated is not none
+      or ((old db).is_assigned(old tx.user_id, report.point_id)
+        and 0s <= old tx.now - when <= 24h * 7
+        and own_recent_reports(old db, old tx.user_id, report.point_id, old tx.now) < 150))
   claim if succeeds {
     db.reports.row(result) is some(saved)
-      and saved.point_id == report.point_id
+      and (saved.author_id, saved.point_id) == (old tx.user_id, report.point_id)
       and (saved.sighting.ice, saved.sighting.water) == (report.ice, report.water)
-      and 0s <= when - saved.sighting.seen_at < 1m
       and saved.note == report.note
-      and (saved.author_id, saved.received_at) == (old tx.user_id, old tx.now)
+  }
+
+  claim if succeeds and repeated is none {
+    db.reports.row(result) is some(saved)
+      and 0s <= when - saved.sighting.seen_at < 1m
+      and saved.received_at == old tx.now
       and not saved.is_withdrawn
   }
 
   claim if succeeds { has_only_changed(old db, db, result) }
 
+  // A sighting isn't saved twice, and a new one isn't taken for a repeat.
+  claim if succeeds and key is not none { saved_already(db, old tx.user_id, report, key) == result }
+  claim if succeeds and repeated is some(id) {
+    result == id and db.reports.row(id) == (old db).reports.row(id)
+  }
+
+  claim if succeeds and repeated is none { (old db).reports.row(result) is none }
+
+  if saved_already(db, tx.user_id, report, key) is some(id) { return id }
   NewReport { point_id, ice, water, note, .. } = report
   access.check_may_report(db, tx.user_id, point_id)
   seen_at = report.seen_at else tx.now
@@ -78,7 +102,22 @@ export mutation send(edit db: State, edit tx: Tx, report: NewReport) -> Text {
     received_at: tx.now,
   })
 
+  if key is some(given) { db.report_ids.put((tx.user_id, point_id, given), id) }
   id
+}
+
+// A try that says something else than the last one that was saved is a correction, and no repeat.
+fn saved_already(db: State, user_id: Str, report: NewReport, key: SightingKey?) -> Text? {
+  claim if result is some(id) {
+    key is some(given) and db.report_ids.row((user_id, report.point_id, given)) == id
+  }
+
+  id = try db.report_ids.get((user_id, report.point_id, try key))
+  saved = try db.reports.get(id)
+  is_same = (saved.author_id, saved.point_id) == (user_id, report.point_id)
+    and (saved.sighting.ice, saved.sighting.water) == (report.ice, report.water)
+    and saved.note == report.note
+  if is_same { id } else { none }
 }
 
 // Withdrawn reports count, and nobody else's do.

@@ -1,4 +1,4 @@
-import calls { Seen }
+import calls { ExportCall, Seen }
 import tasks
 import server/scenarios { TestClient, anonymous, kill, move_clock, start }
 import ./account { joined }
@@ -53,6 +53,50 @@ test "a sighting can't be in the future, or over a week old" {
     expect ann.send(river.report("Aniak", :gone, :steady, ago: 169h)) fails e
       and e.message.contains("more than a week")
     _ = ann.send(river.report("Aniak", :gone, :steady, ago: 167h))
+  })
+}
+
+fn keyed(river: TestRiver, water: Water, key: SightingKey) -> ExportCall<Text> {
+  Server.reports.send(NewReport { point_id: river.id("Aniak"), ice: :moving, water }, key)
+}
+
+test "tries at one sighting save one report, at once, after a restart, or once it's withdrawn" {
+  play(() => {
+    river = TestRiver()
+    (ann, _) = river.observer("ann", ["Aniak"])
+    call = keyed(river, :rising, "first")
+    _ = tasks.map_index(5, _ => ann.post_call(call))
+    kill()
+    start([])
+    move_clock(30h)
+    id = ann.send(call)
+    ann.send(Server.reports.withdraw(id))
+    expect ann.send(call) == id
+    expect whole_log(ann).map(it => (it.id, it.is_withdrawn)) == [(id, true)]
+  })
+}
+
+test "another key, another observer or a correction isn't a repeat, even if it goes back" {
+  play(() => {
+    river = TestRiver()
+    (ann, bo) = (river.observer("ann", ["Aniak"]).0, river.observer("bo", ["Aniak"]).0)
+    _ = ann.send(keyed(river, :rising, "first"))
+    _ = ann.send(keyed(river, :rising, "second"))
+    _ = bo.send(keyed(river, :rising, "first"))
+    _ = ann.send(keyed(river, :steady, "first"))
+    _ = ann.send(keyed(river, :rising, "first"))
+    expect whole_log(ann).map(it => it.sighting.water)
+      == [:rising, :steady, :rising, :rising, :rising]
+  })
+}
+
+test "the report that reached the limit can be tried again, and isn't said to be refused" {
+  play(() => {
+    river = TestRiver()
+    (ann, _) = river.observer("ann", ["Aniak"])
+    ids = List.filled_by(150, i => ann.send(keyed(river, :rising, "{i}")))
+    expect ann.send(keyed(river, :rising, "149")) == ids[149]
+    expect ann.send(keyed(river, :rising, "150")) fails e and e.message == over_the_limit
   })
 }
 

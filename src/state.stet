@@ -69,6 +69,9 @@ pub type State {
   pub phones: store.Table<Text, Private<Phone>> = store.Table(),  // by user id
   pub points: store.Table<Text, SavedPoint, store.InMemory, PointIndexes> = store.Table(),
   pub reports: store.Table<Text, Report, store.InMemory, ReportIndexes> = store.Table(),
+
+  // The report that was last saved of each sighting, by its observer, its point and its form's key.
+  pub report_ids: store.Table<(Text, Text, Text), Text> = store.Table(),
   pub follows: store.Table<(Text, Text), Follow> = store.Table(),  // by point id and user id
 
   // When the next mail may go, by the same keys. A pause outlasts a follow that's stopped.
@@ -98,8 +101,18 @@ pub State is saved_state.Stored {
   // This runs after every change, whichever mutation, job or sign-up made it. If a rule is broken,
   // nothing is saved. To add a rule, copy one of these, and test it in state.tests.
   fn rules(before: State, after: State, edit tx: saved_state.Tx) {
-    State { river_name, is_practice, names, phones, points, reports, follows, paused_until: _ } =
-      after
+    State {
+      river_name,
+      is_practice,
+      names,
+      phones,
+      points,
+      reports,
+      follows,
+      report_ids: _,
+      paused_until: _,
+    } = after
+
     is_coordinator = tx.role >= Role.coordinator.rank()
 
     only_own_name = names.all_changes(before.names, (member_id, _, _) => member_id == tx.user_id)

@@ -22,7 +22,9 @@ pub fn Heard.time_now(self) -> Moment {
 
 var last_heard: Heard? = none
 
-pub fn now() -> Moment { @last_heard?.time_now() else panic("the layout has heard the time") }
+pub fn now() -> Moment {
+  @last_heard?.time_now() else panic("the layout has heard the time")
+}
 
 // This is in the layout, since a screen that Back brings may have only old times.
 pub view HearsTheMinute(server_time: Moment) {

@@ -2,6 +2,7 @@
 import test_server
 import test_tabs { BrowserTab, css, open_tab }
 import server/scenarios { move_clock, wait }
+import ../assignments
 import ../helpers { TestRiver }
 import ../main { play }
 
@@ -47,6 +48,7 @@ type NextStep =
   | reload
   | just_now
   | just_now_and_reload
+  | reload_and_just_now
   | other_water
   | other_water_and_back
   | other_time
@@ -72,8 +74,8 @@ test "whatever follows a failed try, once the page says Sent each sighting is sa
     take_step(tab, next_step)
     tab.click("Send report")
 
-    // If there may have been an earlier report of this sighting, the page can say so first.
-    if next_step is not :just_now | :just_now_and_reload and not says_sent(tab) {
+    // The page can first say what became of the earlier try, unless they've just set that aside.
+    if next_step is not :just_now | :reload_and_just_now and not says_sent(tab) {
       wait(1s)
       tab.click("Send report")
     }
@@ -82,7 +84,7 @@ test "whatever follows a failed try, once the page says Sent each sighting is sa
     first = "Mar 1, 2027, 12:00 AM Moving Rising"
     sent = match next_step {
       :nothing | :reload | :other_water_and_back => first
-      :just_now | :just_now_and_reload => "{later} Moving Rising"
+      :just_now | :just_now_and_reload | :reload_and_just_now => "{later} Moving Rising"
       :other_water => "Mar 1, 2027, 12:00 AM Moving Steady"
       :other_time => "Mar 1, 2027, 12:02 AM Moving Rising"
       :add_note => "{first} Over the ramp"
@@ -98,13 +100,15 @@ fn take_step(tab: BrowserTab, step: NextStep) {
   if step is :other_water_and_back { tab.click("Rising") }
   if step is :other_time { tab.type("Alaska time", "00:02") }
   if step is :add_note { tab.type("Note", "Over the ramp") }
-  if step is :reload | :just_now_and_reload {
+  if step is :reload | :just_now_and_reload | :reload_and_just_now {
     tab.reload()
     wait(20s)
 
     // An observer can't be expected to know.
     if tab.is_visible("It wasn't saved") { tab.click("It wasn't saved") }
   }
+
+  if step is :reload_and_just_now { tab.click("I saw it just now") }
 }
 
 fn says_sent(tab: BrowserTab) -> Bool { tab.has_text(css("body"), "Sent: ice moving") }
@@ -113,4 +117,28 @@ fn says_sent(tab: BrowserTab) -> Bool { tab.has_text(css("body"), "Sent: ice mov
 fn logged() -> List<Text> {
   cells = open_tab("/log", browser: "visitor").texts(css("tbody :is(.seen, .reading, q)"))
   cells.join(" ").split_text("Mar ").list()[1..].map(row => "Mar {row.trim()}")
+}
+
+test "\"I saw it just now\" keeps what was entered, and the point that it was begun for" {
+  set_time_limit(120s)
+  moved = each("never", "before", "after")
+  play(() => {
+    river = TestRiver()
+    (ann, ann_id) = river.observer("ann", ["Kalskag"])
+    tab = ann.open_tab("/report")
+    tab.type("Note", "Over the ramp")
+    try_for_three_minutes(tab, :offline)
+    if moved != "before" { tab.click("I saw it just now") }
+    if moved != "never" {
+      river.cora.send(Server.assignments.add(river.id("Aniak"), ann_id))
+      river.cora.send(Server.assignments.remove(river.id("Kalskag"), ann_id))
+    }
+
+    wait(20s)
+    if moved == "before" { tab.click("I saw it just now") }
+    tab.click("Send report")
+    saved: List<Text> = ["Mar 1, 2027, 12:03 AM Moving Rising Over the ramp"]
+    expect logged() == if moved == "never" { saved } else { [] }
+    expect tab.is_visible("This is required.") == (moved != "never")
+  })
 }
