@@ -22,22 +22,26 @@ pub view ShowsRiver(as_of: Moment) {
   }
 }
 
+fn first_heard(as_of: Moment, last: Heard?) -> Heard {
+  if last is some(heard) and heard.as_of == as_of { heard } else { Heard(as_of) }
+}
+
 // The server moves its times on every minute, so one that stands still has had no news.
 pub view OutOfDateAlert(server_time: Moment) {
   live as_of = @shown_times.min() else server_time
-  var last_time = Heard(server_time)
-  var last_shown = Heard(server_time)
+  var last_time: Heard? = none
+  var last_shown: Heard? = none
   var is_out_of_date = false
 
   task watch {
     restart on server_time, @as_of
 
-    if @last_time.as_of != server_time { @last_time = Heard(server_time) }
-    if @last_shown.as_of != @as_of { @last_shown = Heard(@as_of) }
+    (time, shown) = (first_heard(server_time, @last_time), first_heard(@as_of, @last_shown))
+    (@last_time, @last_shown) = (time, shown)
     @is_out_of_date = false
 
     // Back can show a river that's old already, and the server's clock can be set back too.
-    while max(@last_time.time_now(), @last_shown.time_now()) - @as_of < 5m { await sleep(5s) }
+    while max(time.time_now(), shown.time_now()) - @as_of < 5m { await sleep(5s) }
     @is_out_of_date = true
   }
 

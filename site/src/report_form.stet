@@ -6,7 +6,7 @@ import time
 import widgets/toasts
 import ../../share/places { ListedPoint }
 import ../../share/sightings { Ice, Note, Water }
-import ../../src/reports { NewReport, SightingKey }
+import ../../src/reports { NewReport }
 import ./alaska_time
 import ./layout { Field }
 import ./readings { IceReading, WaterReading }
