@@ -367,3 +367,23 @@ test "a press that copies takes away the text that an earlier one showed"
     expect tab.is_visible("Copied.") and tab.count(shown_text) == 0
   })
 }
+
+test "a practice's text isn't left on the screen of the real river"
+    with Copier = RefusingCopier {} {
+  set_time_limit(120s)
+  play(() => {
+    admin = signed_in("admin")
+    admin.send(Server.practice.start())
+    tab = open_tab("/")
+    tab.click("Copy as text")
+    expect tab.value(shown_text).starts_with(practice_words)
+
+    // The page never sees the river empty.
+    tab.hide()
+    admin.send(Server.practice.end())
+    _ = TestRiver()
+    tab.show()
+    expect becomes_true(3s, () => tab.is_visible(too_few))
+    expect tab.count(shown_text) == 0
+  })
+}

@@ -1,11 +1,19 @@
 // The banner is on a screen just when its points, reports and marks are a practice's.
+import calls { Seen }
 import test_tabs { BrowserTab, css, open_tab, role }
-import server/scenarios { TestClient, anonymous, wait }
-import ../account { signed_in }
+import server/scenarios { TestClient, anonymous, becomes_true, wait }
+import ../../share/places { ListedPoint, Mile, Point }
+import ../../share/sightings { Water }
+import ../account { joined, signed_in }
+import ../assignments
+import ../follows
 import ../helpers { TestRiver, lose_only }
 import ../main { play }
 import ../overview
+import ../people { id_of }
+import ../points
 import ../practice
+import ../reports { NewReport }
 
 with scenarios, test_tabs
 
@@ -72,5 +80,122 @@ test "a practice has its banner, though the page can't ask whether it's one" {
     signed_in("admin").send(Server.practice.start())
     wait(10s)
     expect shows_practice(tab) and has_banner(tab)
+  })
+}
+
+// Each screen, with each of its queries that has points, reports or marks. Add any new one here.
+const screens: List<(Text, List<Text>)> = [
+  ("/", ["overview/current", "timeline/ending"]),
+  ("/at/Village", ["overview/current", "reports/log", "follows/mine"]),
+  ("/log", ["reports/log"]),
+  ("/report", ["reports/my_points"]),
+  ("/points", ["assignments/list"]),
+  ("/people", ["overview/current", "assignments/list", "whom_to_phone/list"]),
+  ("/account", ["follows/mine"]),
+]
+
+// The admin reports for this river and follows part of it, so that every screen names Galena.
+fn list_the_yukon(admin: TestClient, has_jam: Bool) {
+  for (name, mile, water) in [("Galena", 530, Water.rising), ("Nulato", 580, Water.falling)] {
+    point_id = admin.send(Server.points.add(Point { name, mile: Mile.units(mile * 10) }))
+    admin.send(Server.assignments.add(point_id, id_of(admin, "admin")))
+    admin.send(Server.follows.start(point_id))
+    if has_jam {
+      _ = admin.send(Server.reports.send(NewReport { point_id, ice: :solid, water }))
+    }
+  }
+}
+
+fn start_practice(admin: TestClient) {
+  for listed in admin.send(Server.reports.my_points()) {
+    admin.send(Server.points.remove(Seen.of(ListedPoint { id: listed.id, point: listed.point })))
+  }
+
+  admin.send(Server.practice.start())
+  admin.send(Server.follows.start(id_of_point("Akiak")))
+}
+
+// Opens a screen of the practice, or else of a real river that has no reports yet.
+fn open_screen(admin: TestClient, address: Str, is_practice: Bool) -> BrowserTab {
+  if is_practice { start_practice(admin) } else { list_the_yukon(admin, has_jam: false) }
+  village = id_of_point(if is_practice { "Akiak" } else { "Galena" })
+  admin.open_tab(address.replace("Village", village))
+}
+
+fn change_rivers(admin: TestClient, is_ending: Bool) {
+  if not is_ending { return start_practice(admin) }
+  admin.send(Server.practice.end())
+  list_the_yukon(admin, has_jam: true)
+}
+
+fn expect_true_banner(tab: BrowserTab) {
+  shows_real = tab.has_text(css("main"), "Galena")
+  if shows_practice(tab) { expect has_banner(tab) and not shows_real }
+  if shows_real { expect not has_banner(tab) }
+}
+
+test "whichever query fails as a practice starts or ends, no screen mixes or mislabels the rivers" {
+  set_time_limit(120s)
+  ((address, queries), is_ending) = (each(screens), each(true, false))
+  lost = each(queries + ["practice/is_on"])
+  play(() => {
+    admin = signed_in("admin")
+    tab = open_screen(admin, address, is_practice: is_ending)
+    lose_only(tab, lost, optional: lost == "practice/is_on")
+    change_rivers(admin, is_ending)
+    for gap in [0s, 1s, 2s, 5s] {
+      wait(gap)
+      expect_true_banner(tab)
+    }
+
+    // A real jam isn't hidden for the sake of a made-up one.
+    if is_ending and address == "/" {
+      expect tab.is_visible("Between Galena and Nulato") == (lost != "overview/current")
+      expect (tab.count(css(".episode[data-tip*=Galena]")) == 1) == (lost != "timeline/ending")
+    }
+
+    if is_ending and address == "/people" {
+      expect tab.has_text(css(".followers"), "Galena") == (lost != "whom_to_phone/list")
+    }
+
+    tab.set_network(:ok)
+    wait(15s)
+    expect has_banner(tab) == not is_ending
+    if address != "/at/Village" {
+      expect tab.has_text(css("main"), if is_ending { "Galena" } else { "Akiak" })
+    }
+  })
+}
+
+test "Back to any screen, after a practice has started or ended, has the banner that it had" {
+  set_time_limit(120s)
+  ((address, _), is_ending) = (each(screens), each(true, false))
+  play(() => {
+    admin = signed_in("admin")
+    tab = open_screen(admin, address, is_practice: is_ending)
+    tab.click(role(:link, if address == "/log" { "River" } else { "Log" }))
+    change_rivers(admin, is_ending)
+    wait(10s)
+    tab.set_network(:offline)
+    tab.back()
+    expect_true_banner(tab)
+    expect has_banner(tab) == is_ending
+  })
+}
+
+test "a screen that shows nothing of the river has the banner while a practice is on" {
+  set_time_limit(120s)
+  (address, is_signed_in) = each<(Str, Bool)>(
+    ("/report", true),
+    ("/account", true),
+    ("/report", false),
+    ("/nowhere", false),
+  )
+  play(() => {
+    admin = signed_in("admin")
+    tab = if is_signed_in { joined("ann").open_tab(address) } else { open_tab(address) }
+    expect not has_banner(tab)
+    admin.send(Server.practice.start())
+    expect becomes_true(3s, () => has_banner(tab))
   })
 }
