@@ -20,6 +20,7 @@ Points and reports:
 - One person may send 150 reports for one point in any 24 hours, going by when they were sent. Withdrawn ones count, and refused ones don't. Nobody's reports use up anyone else's limit.
 - A point that has reports can't be removed.
 - Made-up reports never pass for real ones. The practice river can only be loaded when there are no points, and ending the practice erases all of it. That's the one time that reports are erased.
+- Real reports are never called made up. On every screen that shows points, reports or marks, the practice banner is there just when those are a practice's, however old they are. Real and made-up ones never share a screen, and no real jam is hidden to keep them apart.
 - Only its owner sets a phone number, and only they and the coordinators see it.
 
 What's shown:
@@ -60,6 +61,7 @@ Following and mail:
 - Where water is rising at a point, the next point down is unknown, and no mark covers the stretch between them, a notice says so. It names every unknown point down to the next that's reporting, or to the river's end.
 - Notices go beneath any marks, in downstream order, on the river's screen and on each point's. They look plainer than a mark, and aren't drawn in the diagram.
 - With no mark and fewer than two points reporting, the page says that too few are, even if there's a notice.
+- If part of a screen is a practice's and part is real, as when one of its requests keeps failing, the made-up part is left out, and the screen says so. A screen that shows nothing of the river has the banner while a practice is on.
 - Notes are public. They're quoted only in tables of reports, as the observer's words, and never in the diagram or a warning.
 - Withdrawing a report hides its note, and can't be undone.
 - The diagram's past is drawn from all that's known now, so a late or withdrawn report changes it. The warnings above it are always for the present.
@@ -88,4 +90,4 @@ Copying the river:
 - The text's marks go downstream, by their upper ends and then their lower ones, though the screen puts possible jams first. A side with no settlement is left out.
 - Its times are written as "May 4, 3:04 PM", whatever the device's language. Its address has the host at which the page was opened, and no choice of days.
 - A tab, a line break or any other control character in a name becomes one space.
-- The page then says "Copied." If the browser won't copy, it shows the text instead. That stays as it was at the press, until it's hidden or the button is pressed again, so it brings the five-minute alert by its own age.
+- The page then says "Copied." If the browser won't copy, it shows the text instead. That stays as it was at the press, until it's hidden, the button is pressed again or a practice starts or ends, so it brings the five-minute alert by its own age.

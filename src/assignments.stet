@@ -6,14 +6,19 @@ import ../share/places { Point }
 import ./points
 import ./state { State }
 
-pub data Assignment { key id: Text, point: Point, observer_ids: List<Text> }
+pub data Assignment { key id: Text, point: Point, observer_ids: List<Text>, is_practice: Bool }
 
 pub Assignment is fields.Fields
 
 export query list(_: Staff, db: State) -> List<Assignment> {
   db.points.all_by(it => it.mile).map(row => {
     saved = row.value()
-    Assignment { id: row.key(), point: saved.point, observer_ids: saved.observer_ids }
+    Assignment {
+      id: row.key(),
+      point: saved.point,
+      observer_ids: saved.observer_ids,
+      is_practice: db.is_practice,
+    }
   })
 }
 

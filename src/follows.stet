@@ -1,13 +1,13 @@
 // Following a settlement, so as to be mailed about it.
 import calls
 import server/backend { After, Tx, User }
-import ../share/places { ListedPoint }
+import ../share/places { ShownPoint }
 import ./account_mail
 import ./points
 import ./state { Follow, State }
 
 // What this person follows, going downstream, or none for a visitor.
-export query mine(user: User?, db: State) -> List<ListedPoint>? by anyone {
+export query mine(user: User?, db: State) -> List<ShownPoint>? by anyone {
   claim succeeds and (result is none) == (user is none)
   claim if succeeds and user is some(asker) and result is some(listed) {
     every id: Text {
@@ -16,8 +16,12 @@ export query mine(user: User?, db: State) -> List<ListedPoint>? by anyone {
     }
   }
 
+  claim if succeeds and result is some(listed) {
+    every it in listed { it.is_practice == db.is_practice }
+  }
+
   known = try user
-  points.in_order(db).filter(listed => db.follows.has((listed.id, known.id)))
+  points.shown(db).filter(listed => db.follows.has((listed.id, known.id)))
 }
 
 // Checking the mail settings needs a port, so NewFollow's `save` is the transaction.

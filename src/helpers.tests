@@ -61,7 +61,8 @@ pub fn TestRiver.report(
   Server.reports.send(NewReport { point_id: @id(name), ice, water, seen_at })
 }
 
-// From now on this query fails, and the rest get through. If it's `optional`, the page needn't ask it.
+// From now on this query fails, and the rest get through. If it's `optional`, the page needn't ask
+// it.
 pub fn lose_only(tab: BrowserTab, query: Str, optional: Bool = false) {
   tab.set_network(:lost_request(test_server.every_time), only: "/_calls/{query}", optional)
 

@@ -4,6 +4,8 @@ import server/backend { Staff, Tx }
 import ./practice_story { story }
 import ./state { Report, SavedPoint, State }
 
+// This is for a screen that has nothing of the river. A reply with points, reports or marks has its
+// own `is_practice`, since it can be older or newer than this one.
 export query is_on(db: State) -> Bool by anyone { db.is_practice }
 
 // The coordinator is assigned to every point, and makes its reports, so the usual rules apply.

@@ -1,9 +1,9 @@
 // Sending reports, withdrawing them, and the log that lists them.
 import calls
 import fields
-import extra/data_table { Query, ServerPage }
+import extra/data_table { Query }
 import server/backend { Tx, User }
-import ../share/places { ListedPoint }
+import ../share/places { ListedPoint, ShownPoint }
 import ../share/sightings { Ice, Note, Sighting, Water }
 import ./access
 import ./points
@@ -18,8 +18,12 @@ const longest_delay = 168h
 // How many reports one person may send for one point in any 24 hours.
 const daily_limit = 150
 
-export query my_points(user: User, db: State) -> List<ListedPoint> {
-  points.in_order(db).filter(listed => db.is_assigned(user.id, listed.id))
+export query my_points(user: User, db: State) -> List<ShownPoint> {
+  claim if succeeds {
+    every it in result { it.is_practice == db.is_practice }
+  }
+
+  points.shown(db).filter(listed => db.is_assigned(user.id, listed.id))
 }
 
 // With no `seen_at`, the river was seen just now. That goes by the server's clock, since a phone's
@@ -177,20 +181,21 @@ pub data LogEntry {
 
 pub LogEntry is fields.Fields
 
+// One page of the log.
+pub data LogPage { is_practice: Bool, rows: List<LogEntry>, total: Int, query: Query }
+
 // One point's reports, or everyone's, starting with the latest sighting.
-export query log(
-  user: User?,
-  db: State,
-  point_id: Text?,
-  query: Query,
-) -> ServerPage<LogEntry> by anyone {
+export query log(user: User?, db: State, point_id: Text?, query: Query) -> LogPage by anyone {
+  claim if succeeds { result.is_practice == db.is_practice }
+
   ids = match point_id {
     some(id) => db.reports.all_by(it => it.point_and_seen).under(id).reversed().keys()
     none => db.reports.all_by(it => it.seen).reversed().keys()
   }
 
   page = query.page_of(ids)
-  ServerPage {
+  LogPage {
+    is_practice: db.is_practice,
     rows: page.rows.map(id => log_entry(db, user, id)),
     total: page.total,
     query: page.query,

@@ -166,7 +166,7 @@ test "a point that has reports can't be removed" {
   play(() => {
     river = TestRiver()
     (ann, _) = river.observer("ann", ["Aniak"])
-    seen = Seen.of(ann.send(Server.reports.my_points())[0])
+    seen = Seen.of(river.listed("Aniak"))
     _ = ann.send(river.report("Aniak", :solid, :steady))
     expect river.cora.send(Server.points.remove(seen)) fails e and e.message.contains("has reports")
   })

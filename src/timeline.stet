@@ -27,6 +27,7 @@ pub data Timeline {
   start: Moment,
   end: Moment,
   is_current: Bool,
+  is_practice: Bool,
   lanes: List<Lane>,
   episodes: List<Episode>,
 }
@@ -49,7 +50,14 @@ export query ending(db: State, now: Now, until: Moment?, days: Days) -> Timeline
   }
 
   episodes = episodes_in(marks.replay(histories, start, end), end)
-  Timeline { start, end, is_current: end == now.round_down(1m), lanes, episodes }
+  Timeline {
+    start,
+    end,
+    is_current: end == now.round_down(1m),
+    is_practice: db.is_practice,
+    lanes,
+    episodes,
+  }
 }
 
 // A sighting that was corrected never stood, so it has no spell.

@@ -6,6 +6,7 @@ import ../../src/follows
 import ../../src/phones { Phone }
 import ./follow_controls { FollowedList }
 import ./layout { Field, Layout }
+import ./practice_controls { PracticeBanner }
 
 view AccountScreen() at "/account" in Layout {
   live email = await Server.account.my_email()
@@ -13,6 +14,7 @@ view AccountScreen() at "/account" in Layout {
   live followed = await Server.follows.mine()
 
   <title>"Your account"</title>
+  <PracticeBanner is_practice={@followed?.first()?.is_practice}/>
   <div class="stack narrow-screen">
     <div class="row">
       <hgroup><h1>"Your account"</h1><p>{@email}</p></hgroup>

@@ -6,6 +6,7 @@ import ../../share/copier { Copier }
 import ../../share/device_clock { DeviceClock }
 import ./copy_as_text { BrowserCopier }
 import ./layout { Layout }
+import ./practice_controls { PracticeBanner }
 import ./account_screen
 import ./log_screen
 import ./people_screen
@@ -30,6 +31,8 @@ const config = site.Config {}
 // This takes a screen's place if there's no such address, or if a query that the screen awaits is
 // refused.
 view ErrorPage(error: CallError) at else in Layout {
+  <PracticeBanner/>
+
   // If a session has just ended, the layout is already offering a sign-in.
   if error.kind is :signed_out and not Server.session_ended {
     <SignInForm/>

@@ -1,14 +1,14 @@
 // Following a settlement, and the list of what someone follows.
 import icons { Icon }
 import widgets/dialog
-import ../../share/places { ListedPoint }
+import ../../share/places { ShownPoint }
 import ../../src/follows
 import ./sign_in { SignInForm }
 
 const caution = "Mail can be late or lost."
 
 // `followed` is none for a visitor.
-pub view FollowControl(point_id: Text, followed: List<ListedPoint>?) {
+pub view FollowControl(point_id: Text, followed: List<ShownPoint>?) {
   var is_signing_in = false
 
   <div class="follow">
@@ -36,7 +36,7 @@ pub view FollowControl(point_id: Text, followed: List<ListedPoint>?) {
   }
 }
 
-pub view FollowedList(followed: [ListedPoint]) {
+pub view FollowedList(followed: [ShownPoint]) {
   <div class="card stack followed">
     <h2>"Settlements that you follow"</h2>
     if followed.is_empty() {

@@ -6,17 +6,14 @@ import widgets/dialog
 import widgets/toasts
 import ../../share/wording { fine_print }
 import ../../src/account { Profile }
-import ../../src/practice
 import ../../src/river
 import ./out_of_date { OutOfDateAlert }
-import ./practice_controls { PracticeBanner }
 import ./server_clock { HearsTheMinute }
 import ./sign_in { SignInAgain }
 
 // Goes around every screen.
 pub view Layout(children: view()) {
   live me = await Server.account.me()
-  live is_practice = await Server.practice.is_on()
   live server_time = await Server.river.time()
 
   task live { await Server.follow_changes() }
@@ -29,7 +26,6 @@ pub view Layout(children: view()) {
   <div class="shell" class.signed-out={Server.session_ended}>
     <TopBar me={@me}/>
     <main class="flow">
-      if @is_practice { <PracticeBanner may_end={@me?.is_coordinator == true}/> }
       <OutOfDateAlert server_time={@server_time}/>
       <drafts.UnsavedDrafts/>
       children()

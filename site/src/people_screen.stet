@@ -14,16 +14,21 @@ import ./call_list { CallList }
 import ./follower_list { FollowerList }
 import ./layout { DialogButtons, Field, Layout }
 import ./out_of_date { ShowsRiver }
+import ./practice_controls { NotUpToDate, PracticeBanner }
 
 view PeopleScreen() at "/people" in Layout {
   live everyone = await Server.people.list()
   live is_admin = await Server.account.is_admin()
   live now = await Server.overview.current()
-  live assigned = await Server.assignments.list()
+  live listed = await Server.assignments.list()
   live to_phone = await Server.whom_to_phone.list()
+  live is_practice =
+    @now.is_practice and @to_phone.is_practice and @listed.all(it => it.is_practice)
+  live assigned = @listed.filter(it => it.is_practice == @is_practice)
   var is_inviting = false
 
   <title>"People"</title>
+  <PracticeBanner is_practice={@is_practice}/>
   <header>
     <h1>"People"</h1>
     <button class="primary" on.click={@is_inviting = true}>
@@ -32,12 +37,20 @@ view PeopleScreen() at "/people" in Layout {
   </header>
   <section>
     <h2>"Whom to phone"</h2>
-    <FollowerList list={@to_phone}/>
+    if @to_phone.is_practice == @is_practice {
+      <FollowerList list={@to_phone}/>
+    } else {
+      <NotUpToDate/>
+    }
   </section>
   <section>
     <h2>"Silent points, and who to call"</h2>
     <ShowsRiver as_of={@now.as_of}/>
-    <CallList now={@now} assigned={@assigned} everyone={@everyone}/>
+    if @now.is_practice == @is_practice and @assigned.size == @listed.size {
+      <CallList now={@now} assigned={@assigned} everyone={@everyone}/>
+    } else {
+      <NotUpToDate/>
+    }
   </section>
   <section>
     <h2>"Everyone"</h2>

@@ -10,6 +10,7 @@ import ./follow_controls { FollowControl }
 import ./layout { Layout }
 import ./out_of_date { ShowsRiver }
 import ./place { miles_text }
+import ./practice_controls { PracticeBanner }
 import ./report_log { ReportLog }
 import ./warnings { Warnings }
 
@@ -18,6 +19,8 @@ view PlaceScreen(id: Text, edit page: Int = 1, edit page_size: Int = 25) at "/at
   live log = await Server.reports.log(id, Query { page: @page, page_size: @page_size })
   live followed = await Server.follows.mine()
 
+  // A point's id is never used again, so its log is from the same river.
+  <PracticeBanner is_practice={@now.is_practice}/>
   if @now.points.first_where(it => it.id == id) is some(here) {
     <ShowsRiver as_of={@now.as_of}/>
     <title>{here.point.name}</title>

@@ -12,7 +12,7 @@ import ./layout { Layout }
 import ./observer_picker { ObserverPicker }
 import ./place { Place }
 import ./point_forms { EditPointDialog, NewPointDialog, RiverNameDialog }
-import ./practice_controls { PracticeOffer }
+import ./practice_controls { PracticeBanner, PracticeOffer }
 
 view PointsScreen() at "/points" in Layout {
   live listed = await Server.assignments.list()
@@ -28,6 +28,7 @@ view PointsScreen() at "/points" in Layout {
   var is_naming = false
 
   <title>"Points"</title>
+  <PracticeBanner is_practice={@listed.any(it => it.is_practice)}/>
   <header>
     <hgroup>
       <h1>"Points"</h1>

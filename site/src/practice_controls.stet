@@ -1,6 +1,7 @@
 // Starting and ending a practice, and the reminder that one is on.
 import widgets/dialog
 import ../../share/wording { practice_detail, practice_title }
+import ../../src/account
 import ../../src/practice
 
 pub view PracticeOffer() {
@@ -10,7 +11,31 @@ pub view PracticeOffer() {
   </p>
 }
 
-pub view PracticeBanner(may_end: Bool) {
+// Each screen begins with this, and takes `is_practice` from the replies that it shows. Leave that
+// out only if it shows no points, reports or marks.
+pub view PracticeBanner(is_practice: Bool? = none) {
+  match is_practice {
+    some(true) => <Banner/>
+    some(false) => {}
+    none => <BannerIfPracticeIsOn/>
+  }
+}
+
+// Stands in for a made-up reply on a screen whose other replies are real. A river with real reports
+// never becomes a practice, so leaving out the made-up one can't hide a real jam.
+pub view NotUpToDate() {
+  <p class="empty">"This part couldn't be brought up to date, so it isn't shown."</p>
+}
+
+view BannerIfPracticeIsOn() {
+  live is_on = Server.practice.is_on()
+
+  if @is_on == true { <Banner/> }
+}
+
+view Banner() {
+  live me = Server.account.me()
+
   action end() {
     skip if running
 
@@ -28,7 +53,7 @@ pub view PracticeBanner(may_end: Bool) {
 
   <div class="row practice">
     <p><strong>{practice_title}</strong>" {practice_detail}"</p>
-    if may_end {
+    if @me is some(some(profile)) and profile.is_coordinator {
       <button class="small end" on.click={end()}>"End the practice"</button>
     }
   </div>

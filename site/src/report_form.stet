@@ -4,7 +4,7 @@ import editing { Draft }
 import page
 import time
 import widgets/toasts
-import ../../share/places { ListedPoint }
+import ../../share/places { ShownPoint }
 import ../../share/sightings { Ice, Note, Water }
 import ../../src/reports { NewReport }
 import ./alaska_time
@@ -40,7 +40,7 @@ fn AlaskaTime.moment(self) -> Moment {
   alaska_time.moment_at(@day, @clock)
 }
 
-pub view ReportForm(points: [ListedPoint]) {
+pub view ReportForm(points: [ShownPoint]) {
   // A preset is ignored once they've begun, so a change of assignment can't move their report.
   var draft = Draft<Entry>.blank().preset((edit entry) => {
     if points is [only] { entry.point_id.set(only.id) }

@@ -1,12 +1,12 @@
 // The table of reports, for one point or for the whole river.
-import extra/data_table { Query, ServerPage }
+import extra/data_table { Query }
 import widgets/dialog
-import ../../src/reports { LogEntry }
+import ../../src/reports { LogEntry, LogPage }
 import ./alaska_time
 import ./place { Place }
 import ./readings { IceReading, WaterReading }
 
-pub view ReportLog(log: ServerPage<LogEntry>, shows_point: Bool = true, on.query: Query) {
+pub view ReportLog(log: LogPage, shows_point: Bool = true, on.query: Query) {
   live columns = [
     data_table.column("seen", "Seen", sortable: false),
     data_table.column("point", "Point", sortable: false, hidden: not shows_point),

@@ -1,12 +1,14 @@
 // Where an observer says what the river is doing.
 import ../../src/reports
 import ./layout { Layout }
+import ./practice_controls { PracticeBanner }
 import ./report_form { ReportForm }
 
 view ReportScreen() at "/report" in Layout {
   live my_points = await Server.reports.my_points()
 
   <title>"Report"</title>
+  <PracticeBanner is_practice={@my_points.first()?.is_practice}/>
   <div class="stack narrow-screen">
     <h1>"What is the river doing?"</h1>
     if @my_points.is_empty() {

@@ -2,11 +2,13 @@
 import router
 import ../../src/reset
 import ./layout { Field, Layout }
+import ./practice_controls { PracticeBanner }
 
 view ForgotPassword() at "/forgot-password" in Layout {
   var is_sent = false
 
   <title>"Forgot your password?"</title>
+  <PracticeBanner/>
   <h1 class="narrow-screen">"Forgot your password?"</h1>
   <form
     class="card narrow-screen"
@@ -32,6 +34,7 @@ view ChoosePassword() at "/reset" in Layout {
   var is_set = false
 
   <title>"Choose a password"</title>
+  <PracticeBanner/>
   <h1 class="narrow-screen">"Choose a password"</h1>
   if @is_set and router.fragment().is_empty() {
     <p role="status">"Your password has been set."</p>

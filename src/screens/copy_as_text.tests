@@ -296,14 +296,14 @@ test "a practice's text begins by saying so, and the real river's after it doesn
   })
 }
 
-test "a made-up jam's text says so, even if the page's banner has missed the news" {
+test "a made-up jam's text says so, even if the page can't ask whether it's a practice" {
   set_time_limit(120s)
   play(() => {
     tab = open_tab("/")
-    lose_only(tab, "practice/is_on")
+    lose_only(tab, "practice/is_on", optional: true)
     signed_in("admin").send(Server.practice.start())
     expect becomes_true(1m, () => tab.count(css(".jam-card")) == 1)
-    expect not tab.is_visible("This is a practice.")
+    expect tab.is_visible("This is a practice.")
     expect paragraphs_from(tab)[0] == practice_words
   })
 }

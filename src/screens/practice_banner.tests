@@ -134,6 +134,8 @@ fn expect_true_banner(tab: BrowserTab) {
   if shows_real { expect not has_banner(tab) }
 }
 
+const left_out = "This part couldn't be brought up to date, so it isn't shown."
+
 test "whichever query fails as a practice starts or ends, no screen mixes or mislabels the rivers" {
   set_time_limit(120s)
   ((address, queries), is_ending) = (each(screens), each(true, false))
@@ -152,10 +154,12 @@ test "whichever query fails as a practice starts or ends, no screen mixes or mis
     if is_ending and address == "/" {
       expect tab.is_visible("Between Galena and Nulato") == (lost != "overview/current")
       expect (tab.count(css(".episode[data-tip*=Galena]")) == 1) == (lost != "timeline/ending")
+      expect tab.is_visible(left_out) == (lost != "practice/is_on")
     }
 
     if is_ending and address == "/people" {
-      expect tab.has_text(css(".followers"), "Galena") == (lost != "whom_to_phone/list")
+      expect (tab.count(css(".followers"), showing: "Galena") == 1)
+        == (lost != "whom_to_phone/list")
     }
 
     tab.set_network(:ok)
@@ -197,5 +201,24 @@ test "a screen that shows nothing of the river has the banner while a practice i
     expect not has_banner(tab)
     admin.send(Server.practice.start())
     expect becomes_true(3s, () => has_banner(tab))
+  })
+}
+
+test "a question about a made-up point or report goes when the practice does" {
+  set_time_limit(120s)
+  (address, button) = each<(Str, Str)>(
+    ("/log", css("tbody tr:first-child button")),
+    ("/at/Village", css("tbody tr:first-child button")),
+    ("/points", "Remove Akiak"),
+    ("/points", "Edit Akiak"),
+  )
+  play(() => {
+    admin = signed_in("admin")
+    tab = open_screen(admin, address, is_practice: true)
+    tab.click(button)
+    expect tab.count(css("dialog[open]")) == 1
+    change_rivers(admin, is_ending: true)
+    wait(5s)
+    expect not has_banner(tab) and tab.count(css("dialog[open]")) == 0
   })
 }
