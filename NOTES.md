@@ -51,7 +51,7 @@ Following and mail:
 - "Just now" goes by the server's clock. If such a report isn't known to be saved, for any reason, the form keeps the time of that try. That's the server's time as the page last heard it, plus what has passed on the device since. The form shows it, and the observer can change it. "I saw it earlier" starts from the same clock.
 - In the hour that repeats as daylight time ends, a time that the form filled in keeps its own moment, and one that's typed is taken the first time round.
 - Sending the unchanged form again saves nothing new, however much later, and even if that report has been withdrawn. If the earlier try may have been saved, the page can stop one press to say so. A form whose point, ice, water, time or note has changed is another report, and the earlier one stays.
-- "I saw it just now" begins a new sighting, with what the form had.
+- "I saw it just now" begins a new sighting, with what the form had. An earlier try never stops the press that sends it.
 - A report that hasn't been sent stays on the observer's device until they send it or discard it, and is never sent without them. It keeps its time if they gave one or pressed Send, and otherwise still says "just now".
 - A report stays with the point that it was begun for. If its observer is taken off that point, the form asks where it's for.
 - A report over the limit is refused with "You've sent 150 reports for this point in 24 hours. Call a coordinator." It stays in the form, like any unsent report. A report stops counting exactly 24 hours after it was sent.

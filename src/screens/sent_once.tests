@@ -74,8 +74,9 @@ test "whatever follows a failed try, once the page says Sent each sighting is sa
     take_step(tab, next_step)
     tab.click("Send report")
 
-    // The page can first say what became of the earlier try, unless they've just set that aside.
-    if next_step is not :just_now | :reload_and_just_now and not says_sent(tab) {
+    // The page can first say what became of the earlier try, unless this sighting is new.
+    if next_step is not :just_now | :just_now_and_reload | :reload_and_just_now
+        and not says_sent(tab) {
       wait(1s)
       tab.click("Send report")
     }
@@ -117,6 +118,22 @@ fn says_sent(tab: BrowserTab) -> Bool { tab.has_text(css("body"), "Sent: ice mov
 fn logged() -> List<Text> {
   cells = open_tab("/log", browser: "visitor").texts(css("tbody :is(.seen, .reading, q)"))
   cells.join(" ").split_text("Mar ").list()[1..].map(row => "Mar {row.trim()}")
+}
+
+test "a try that was set aside doesn't stop a later report, on a page that's opened afresh" {
+  set_time_limit(120s)
+  play(() => {
+    tab = TestRiver().observer("ann", ["Kalskag"]).0.open_tab("/report")
+    try_for_three_minutes(tab, :lost_reply(test_server.every_time))
+    tab.click("I saw it just now")
+    tab.click("Send report")
+    wait(1m)
+    tab.reload()
+    tab.click("Moving")
+    tab.click("Steady")
+    tab.click("Send report")
+    expect says_sent(tab) and logged().size == 3
+  })
 }
 
 test "\"I saw it just now\" keeps what was entered, and the point that it was begun for" {
