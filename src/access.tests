@@ -26,7 +26,6 @@ test "each route keeps users apart" with scenarios {
     :shared("/_calls/overview/current"),
     :shared("/_calls/practice/is_on"),
     :shared("/_calls/reports/log"),
-    :shared("/_calls/river/exact_time"),
     :shared("/_calls/river/name"),
     :shared("/_calls/river/time"),
     :shared("/_calls/timeline/ending"),

@@ -1,6 +1,6 @@
 // The river as a whole.
 import calls { Edit }
-import server/backend { Now, Staff }
+import server/backend { Now, Staff, User }
 import ../share/places { PlaceName }
 import ./state { State }
 
@@ -10,7 +10,7 @@ export query name(db: State) -> PlaceName by anyone { db.river_name }
 export query time(now: Now) -> Moment by anyone { now.round_down(1m) }
 
 // For timing a report. A page doesn't follow this, or it would be sent every tick.
-export query exact_time(now: Now) -> Moment by anyone { now }
+export query exact_time(_: User, now: Now) -> Moment { now }
 
 export mutation rename(_: Staff, edit db: State, change: Edit<PlaceName>) -> PlaceName {
   db.river_name = change.over(db.river_name)
