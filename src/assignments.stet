@@ -11,6 +11,10 @@ pub data Assignment { key id: Text, point: Point, observer_ids: List<Text>, is_p
 pub Assignment is fields.Fields
 
 export query list(_: Staff, db: State) -> List<Assignment> {
+  claim if succeeds {
+    every it in result { it.is_practice == db.is_practice }
+  }
+
   db.points.all_by(it => it.mile).map(row => {
     saved = row.value()
     Assignment {

@@ -33,6 +33,8 @@ pub data Timeline {
 }
 
 export query ending(db: State, now: Now, until: Moment?, days: Days) -> Timeline by anyone {
+  claim if succeeds { result.is_practice == db.is_practice }
+
   end = min(max(until else now, Moment.epoch()), now).round_down(1m)
   start = end - 24h * days
   var histories = List<History>(), lanes = List<Lane>()
