@@ -1,10 +1,13 @@
+import calls { Seen }
 import tasks
 import test_tabs { in_row, role }
 import server/scenarios { wait }
+import ../share/places { Point }
 import ./account { signed_in }
 import ./helpers { TestRiver, lose_only }
 import ./main { play }
 import ./people { invited }
+import ./points
 
 with scenarios
 
@@ -123,5 +126,19 @@ test "a withdrawn invitation ends its assignments, and only a working account ge
     cora.send(Server.people.set_disabled(bo_id, true))
     expect cora.send(Server.assignments.add(aniak, bo_id)) fails e
       and e.message == "That person's account is disabled."
+  })
+}
+
+test "editing a point, or removing another point or an invitation, takes nobody else off" {
+  play(() => {
+    river = TestRiver()
+    (cora, (_, ann_id)) = (river.cora, river.observer("ann", ["Aniak", "Bethel"]))
+    cora.send(Server.people.invite("di", "di@example.com", :observer))
+    di = copy (cora.send(Server.people.list()).first_where(it => it.is_invited) else never)
+    cora.send(Server.assignments.add(river.id("Aniak"), di.id))
+    cora.send(Server.people.withdraw(di.id))
+    river.change("Aniak", Point { name: "Old Aniak", mile: 5, kind: :lookout })
+    cora.send(Server.points.remove(Seen.of(river.listed("Bluff"))))
+    expect all_assignments(river) == [("Bethel", ann_id), ("Old Aniak", ann_id)]
   })
 }
