@@ -1,5 +1,7 @@
 # Reviews
 
+The five bugs below have since been fixed, and so has the first review's case of a phone with a wrong clock. The owner chose to change nothing for the other cases.
+
 ## 2027-01-08, at 8c7862a
 I read the code and its claims, and then tried the built server, Chromium and scenes. One bug turned up. These held:
 - **Callers:** a visitor and an observer making calls that aren't theirs, a coordinator inviting over an admin, 200 reports at once against the limit, and a restart.
