@@ -4,7 +4,7 @@ import tasks
 import server/scenarios { anonymous, kill, set_peer, start, wait }
 import ../share/sightings { Water }
 import ./follows
-import ./mail_helpers { Villages, news_in }
+import ./mail_helpers { Followers, followed_river, news_in }
 import ./main { play }
 import ./overview { Overview }
 
@@ -53,8 +53,8 @@ fn marks_naming(shown: Overview, name: Str) -> List<Text> {
 
 // The server looks at the river once in each of the model's minutes, and nothing changes after
 // that.
-fn Inbox.check(edit self, villages: Villages, name: Str, shown: Overview, is_relay_up: Bool) {
-  (marks, mails) = (marks_naming(shown, name), villages.mail_to(name.lower_ascii()))
+fn Inbox.check(edit self, followers: Followers, name: Str, shown: Overview, is_relay_up: Bool) {
+  (marks, mails) = (marks_naming(shown, name), followers.mail_to(name.lower_ascii()))
   for i in @count..mails.size {
     mail = mails[i]
     expect @is_following and marks != @last_marks
@@ -75,24 +75,23 @@ test "mail goes just when the ticket says, with the present marks" (events: [Eve
     with scenarios {
   set_time_limit(120s)
   play(() => {
-    villages = Villages()
+    (watched, followers) = followed_river()
     var inboxes = settlements.map(_ => Inbox {}), is_relay_up = true
     wait(Clock.now().round_down(1m) + 58s - Clock.now())
     for event in events.list() + List.filled(12, Event.quiet) {
       minute = Clock.now().round_down(1m) + 1m
       match event {
         :report(point, water, is_nearly_stale) => {
-          villages.report(points[point % 5], water, if is_nearly_stale { 12h - 8m } else { 0s })
+          watched.report(points[point % 5], water, if is_nearly_stale { 12h - 8m } else { 0s })
         }
         :jam(upper) => {
-          villages.report(points[upper % 4], :rising, 12h - 15m)
-          villages.report(points[upper % 4 + 1], :falling, 12h - 25m)
+          watched.report(points[upper % 4], :rising, 12h - 15m)
+          watched.report(points[upper % 4 + 1], :falling, 12h - 25m)
         }
         :toggle_follows(who) => {
           // They all press at once.
           _ = tasks.map_index(4, i => {
-            ((follower, _), id) =
-              (villages.followers[settlements[i]], villages.river.id(settlements[i]))
+            ((follower, _), id) = (followers.of(settlements[i]), watched.river.id(settlements[i]))
             if who[i] and inboxes[i].is_following { follower.send(Server.follows.stop(id)) }
             if who[i] and not inboxes[i].is_following { follower.send(Server.follows.start(id)) }
           })
@@ -116,7 +115,7 @@ test "mail goes just when the ticket says, with the present marks" (events: [Eve
 
       wait(minute + 58s - Clock.now())
       shown = anonymous().send(Server.overview.current())
-      for i, name in settlements { inboxes[i].check(villages, name, shown, is_relay_up) }
+      for i, name in settlements { inboxes[i].check(followers, name, shown, is_relay_up) }
     }
   })
 }

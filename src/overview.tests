@@ -3,11 +3,9 @@ import ../share/sightings { Water }
 import ./breakup/marks { describe }
 import ./breakup/model { ModelReport }
 import ./breakup/notices { describe_notice }
-import ./helpers { TestRiver }
+import ./helpers { WatchedRiver, point_names }
 import ./main { play }
 import ./reports { NewReport }
-
-const names: List<Text> = ["Aniak", "Kalskag", "Bluff", "Tuluksak", "Bethel"]
 
 // These overlap often, and fall on both sides of the twelve hours and of the three days after them.
 const hours_ago = [0, 1, 11, 12, 13, 20, 75, 83, 84, 90]
@@ -19,14 +17,13 @@ test "warnings and notices agree with the model, with late, corrected and withdr
 ) with scenarios {
   set_time_limit(120s)
   play(() => {
-    river = TestRiver()
-    (ann, _) = river.observer("ann", names)
+    WatchedRiver { river, ann, .. } = WatchedRiver()
     now = anonymous().send(Server.overview.current()).as_of
     var standing = List<ModelReport>()
     for sent in all_sent {
-      (point, age) = (sent.point % names.size, hours_ago[sent.age % hours_ago.size])
+      (point, age) = (sent.point % point_names.size, hours_ago[sent.age % hours_ago.size])
       id = ann.send(Server.reports.send(NewReport {
-        point_id: river.id(names[point]),
+        point_id: river.id(point_names[point]),
         ice: :moving,
         water: sent.water,
         seen_at: now - 1h * age,
@@ -39,9 +36,9 @@ test "warnings and notices agree with the model, with late, corrected and withdr
       }
 
       shown = anonymous().send(Server.overview.current())
-      expect shown.notices.map(describe_notice) == model.notices_at(standing, names.size, 100)
+      expect shown.notices.map(describe_notice) == model.notices_at(standing, point_names.size, 100)
       expect shown.warnings.map(it => describe(it.mark)).sorted()
-        == model.hourly_marks(standing, names.size, 100)[100]
+        == model.hourly_marks(standing, point_names.size, 100)[100]
     }
   })
 }

@@ -2,13 +2,12 @@
 // "safe".
 import calls { Edit }
 import test_tabs { BrowserTab, css, open_blank_tab, open_tab }
-import time
-import server/scenarios { TestClient, becomes_true, move_clock, wait }
+import server/scenarios { becomes_true, move_clock, wait }
 import ../../share/copier { Copier }
 import ../../share/places { Point }
 import ../../share/sightings { Water }
 import ../account { sign_in_by_form, signed_in }
-import ../helpers { TestRiver, lose_only }
+import ../helpers { TestRiver, WatchedRiver, lose_only, moment, set_clock }
 import ../main { play }
 import ../practice
 import ../reports { NewReport }
@@ -41,37 +40,33 @@ const too_few = "Too few points are reporting to tell where a jam may be."
 const silence_below_kalskag =
   "Water is rising at Kalskag, and there's no word from Bluff, Tuluksak, Bethel."
 
-// It's 3:04 PM on May 4 in Alaska, and Ann reports for every point.
-type Kuskokwim { river: TestRiver, ann: TestClient }
-
-fn Kuskokwim.new() -> Kuskokwim {
+// It's 3:04 PM on May 4 in Alaska, and the river has the name that the text begins with.
+fn river_on_may_4() -> WatchedRiver {
   move_clock(on_may_4("15:04") - Clock.now())
-  test_river = TestRiver()
-  _ = test_river.cora.send(Server.river.rename(Edit.of("The river", "Kuskokwim")))
-  Kuskokwim {
-    river: test_river,
-    ann: test_river.observer("ann", ["Aniak", "Kalskag", "Bluff", "Tuluksak", "Bethel"]).0,
-  }
+  watched = WatchedRiver()
+  _ = watched.river.cora.send(Server.river.rename(Edit.of("The river", "Kuskokwim")))
+  watched
 }
 
-fn on_may_4(clock: Str) -> Moment { time.parse("2027-05-04T{clock}:00-08:00") else never }
+fn on_may_4(clock: Str) -> Moment { moment("2027-05-04T{clock}:00-08:00") }
 
-fn Kuskokwim.report(self, name: Str, water: Water, ago: Duration = 0s) {
-  _ = @ann.send(@river.report(name, :solid, water, ago))
-}
-
-// Returns the id of Tuluksak's report.
-fn Kuskokwim.report_jam(self, at_kalskag: Str = "14:10", at_tuluksak: Str = "13:30") -> Text {
+// The reports behind `jam_at_kalskag`. Returns the id of Tuluksak's, which has a note.
+fn report_timed_jam(
+  watched: WatchedRiver,
+  at_kalskag: Str = "14:10",
+  at_tuluksak: Str = "13:30",
+) -> Text {
   falling = NewReport {
-    point_id: @river.id("Tuluksak"),
+    point_id: watched.river.id("Tuluksak"),
     ice: :solid,
     water: :falling,
     seen_at: on_may_4(at_tuluksak),
     note: "The slough is nearly dry.",
   }
 
-  id = @ann.send(Server.reports.send(falling))
-  _ = @ann.send(@river.report("Kalskag", :moving, :rising, Clock.now() - on_may_4(at_kalskag)))
+  id = watched.ann.send(Server.reports.send(falling))
+  ago = Clock.now() - on_may_4(at_kalskag)
+  _ = watched.ann.send(watched.river.report("Kalskag", :moving, :rising, ago))
   id
 }
 
@@ -98,7 +93,7 @@ fn points_from(tab: BrowserTab) -> List<Text> {
 
 test "a visitor copies the river, with no note, and is told so" {
   play(() => {
-    _ = Kuskokwim().report_jam()
+    _ = report_timed_jam(river_on_may_4())
     tab = open_tab("/")
     expect not tab.is_visible("Copied.")
     expect copy_from(tab) == jam_at_kalskag
@@ -108,7 +103,7 @@ test "a visitor copies the river, with no note, and is told so" {
 
 test "after twelve hours every point is unknown, and the jam isn't ruled out" {
   play(() => {
-    _ = Kuskokwim().report_jam("03:04", "03:04")
+    _ = report_timed_jam(river_on_may_4(), "03:04", "03:04")
     tab = open_tab("/")
     expect jams_from(tab) == [
       "Jam not ruled out between Aniak and Bethel. Just above: Aniak. Water may back up. Inside: Kalskag, Tuluksak. The jam may be on either side. Just below: Bethel. A surge may come if it lets go.",
@@ -122,12 +117,12 @@ test "after twelve hours every point is unknown, and the jam isn't ruled out" {
 
 test "each mark has a paragraph, which leaves out a side with no settlement" {
   play(() => {
-    spring = Kuskokwim()
-    spring.river.change("Aniak", Point { name: "Aniak", mile: 0, kind: :lookout })
-    spring.report("Aniak", :rising)
-    spring.report("Kalskag", :falling)
-    spring.report("Bluff", :rising)
-    spring.report("Tuluksak", :falling)
+    watched = river_on_may_4()
+    watched.river.change("Aniak", Point { name: "Aniak", mile: 0, kind: :lookout })
+    watched.report("Aniak", :rising)
+    watched.report("Kalskag", :falling)
+    watched.report("Bluff", :rising)
+    watched.report("Tuluksak", :falling)
     expect jams_from(open_tab("/")) == [
       "Possible jam between Aniak and Kalskag. Just below: Kalskag. A surge may come if it lets go.",
       "Possible jam between Bluff and Tuluksak. Just above: Kalskag. Water may back up. Just below: Tuluksak. A surge may come if it lets go.",
@@ -137,13 +132,13 @@ test "each mark has a paragraph, which leaves out a side with no settlement" {
 
 test "the marks go downstream, though the screen has the possible jam first" {
   play(() => {
-    spring = Kuskokwim()
-    spring.river.change("Bethel", Point { name: "Bethel", mile: 140, kind: :lookout })
-    spring.report("Aniak", :rising, ago: 13h)
-    spring.report("Kalskag", :falling, ago: 13h)
-    spring.report("Bluff", :steady)
-    spring.report("Tuluksak", :rising)
-    spring.report("Bethel", :falling)
+    watched = river_on_may_4()
+    watched.river.change("Bethel", Point { name: "Bethel", mile: 140, kind: :lookout })
+    watched.report("Aniak", :rising, ago: 13h)
+    watched.report("Kalskag", :falling, ago: 13h)
+    watched.report("Bluff", :steady)
+    watched.report("Tuluksak", :rising)
+    watched.report("Bethel", :falling)
     tab = open_tab("/")
     expect tab.texts(css(".jam-card .kind")) == ["Possible jam", "Jam not ruled out"]
     expect jams_from(tab) == [
@@ -173,9 +168,9 @@ test "the words in place of marks, and the notices, are the screen's" {
     ),
   )
   play(() => {
-    spring = Kuskokwim()
-    spring.report("Kalskag", at_kalskag)
-    if at_tuluksak is some(water) { spring.report("Tuluksak", water) }
+    watched = river_on_may_4()
+    watched.report("Kalskag", at_kalskag)
+    if at_tuluksak is some(water) { watched.report("Tuluksak", water) }
     expect jams_from(open_tab("/")) == words
   })
 }
@@ -183,8 +178,8 @@ test "the words in place of marks, and the notices, are the screen's" {
 test "a coordinator in New York, looking at last week, copies the present as it changes" {
   set_time_limit(120s)
   play(() => {
-    spring = Kuskokwim()
-    from_tuluksak = spring.report_jam()
+    watched = river_on_may_4()
+    from_tuluksak = report_timed_jam(watched)
     tab = open_blank_tab()
     tab.set_time_zone("America/New_York")
     tab.visit("/report")
@@ -195,7 +190,7 @@ test "a coordinator in New York, looking at last week, copies the present as it 
     expect tab.address().contains("until=2027-04-27")
     expect copy_from(tab) == jam_at_kalskag
 
-    spring.river.cora.send(Server.reports.withdraw(from_tuluksak))
+    watched.river.cora.send(Server.reports.withdraw(from_tuluksak))
     expect becomes_true(3s, () => tab.is_visible(too_few))
     expect jams_from(tab) == [too_few, silence_below_kalskag]
     expect points_from(tab)[3] == "Tuluksak: unknown."
@@ -206,7 +201,7 @@ test "the device's language makes no difference" {
   set_time_limit(120s)
   language = each("en-GB", "en-CA", "th-TH")
   play(() => {
-    _ = Kuskokwim().report_jam()
+    _ = report_timed_jam(river_on_may_4())
     tab = open_blank_tab()
     tab.set_language(language)
     tab.visit("/")
@@ -222,7 +217,7 @@ test "noon, midnight and winter are written in Alaska time too" {
     ("2028-01-01T08:59:00Z", "Dec 31, 11:59 PM"),
   )
   play(() => {
-    move_clock((time.parse(at) else never) - Clock.now())
+    set_clock(at)
     _ = TestRiver()
     expect paragraphs_from(open_tab("/"))[0] == "The river, as of {written} Alaska time."
   })
@@ -232,13 +227,13 @@ test "a tab or a line break in a name becomes a space, wherever the name is" {
   set_time_limit(120s)
   gap = each("\t", "\n", "\r\n", "\u{85}", "\u{2028}", "\u{0}")
   play(() => {
-    spring = Kuskokwim()
-    _ = spring.river.cora.send(Server.river.rename(Edit.of("Kuskokwim", "Kusko{gap}kwim")))
-    spring.river.change("Kalskag", Point { name: "Kal{gap}skag", mile: 30 })
-    spring.report("Aniak", :rising)
-    spring.report("Kalskag", :falling)
-    spring.report("Tuluksak", :rising)
-    spring.river.change("Bethel", Point { name: "Beth{gap}el", mile: 140 })
+    watched = river_on_may_4()
+    _ = watched.river.cora.send(Server.river.rename(Edit.of("Kuskokwim", "Kusko{gap}kwim")))
+    watched.river.change("Kalskag", Point { name: "Kal{gap}skag", mile: 30 })
+    watched.report("Aniak", :rising)
+    watched.report("Kalskag", :falling)
+    watched.report("Tuluksak", :rising)
+    watched.river.change("Bethel", Point { name: "Beth{gap}el", mile: 140 })
     expect paragraphs_from(open_tab("/"))[..4] == [
       "Kusko kwim, as of May 4, 3:04 PM Alaska time.",
       "Possible jam between Aniak and Kal skag. Just above: Aniak. Water may back up. Just below: Kal skag. A surge may come if it lets go.",
@@ -256,11 +251,11 @@ test "a tab or a line break in a name becomes a space, wherever the name is" {
 
 test "a page that has lost touch copies what it shows, with that time" {
   play(() => {
-    spring = Kuskokwim()
-    from_tuluksak = spring.report_jam()
+    watched = river_on_may_4()
+    from_tuluksak = report_timed_jam(watched)
     tab = open_tab("/")
     tab.set_network(:offline)
-    spring.river.cora.send(Server.reports.withdraw(from_tuluksak))
+    watched.river.cora.send(Server.reports.withdraw(from_tuluksak))
     move_clock(1h)
     expect copy_from(tab) == jam_at_kalskag
   })
@@ -319,7 +314,7 @@ const shown_text = css("textarea")
 test "if the browser won't copy, the page shows the same text, and doesn't say that it's copied"
     with Copier = RefusingCopier {} {
   play(() => {
-    _ = Kuskokwim().report_jam()
+    _ = report_timed_jam(river_on_may_4())
     tab = open_tab("/")
     tab.resize(360, 740)
     tab.click("Copy as text")
@@ -336,11 +331,11 @@ test "the text that's shown holds still until the next press, and brings the ale
     with Copier = RefusingCopier {} {
   set_time_limit(120s)
   play(() => {
-    spring = Kuskokwim()
-    from_tuluksak = spring.report_jam()
+    watched = river_on_may_4()
+    from_tuluksak = report_timed_jam(watched)
     tab = open_tab("/")
     tab.click("Copy as text")
-    spring.river.cora.send(Server.reports.withdraw(from_tuluksak))
+    watched.river.cora.send(Server.reports.withdraw(from_tuluksak))
     wait(4m)
     expect tab.is_visible(too_few) and tab.value(shown_text) == jam_at_kalskag
     expect tab.count(css("main .alert.warning")) == 0

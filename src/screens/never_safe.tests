@@ -3,7 +3,7 @@ import test_tabs { BrowserTab, css, open_tab }
 import server/scenarios { TestClient, anonymous }
 import ../../share/sightings { Water }
 import ../account { signed_in }
-import ../helpers { TestRiver }
+import ../helpers { TestRiver, WatchedRiver, point_names }
 import ../main { play }
 import ../overview
 import ../people { invited }
@@ -41,10 +41,8 @@ test "even with the ice gone and the water falling everywhere, nothing is called
     with scenarios, test_tabs {
   set_time_limit(3m)
   play(() => {
-    river = TestRiver()
-    names: [Str] = ["Aniak", "Kalskag", "Bluff", "Tuluksak", "Bethel"]
-    (ann, _) = river.observer("ann", names)
-    for name in names { _ = ann.send(river.report(name, :gone, :falling)) }
+    WatchedRiver { river, ann, .. } = WatchedRiver()
+    for name in point_names { _ = ann.send(river.report(name, :gone, :falling)) }
     expect open_tab("/").has_text(css(".no-marks"), "One can still form anywhere, at any time.")
     read_every_screen(ann, river.cora)
   })

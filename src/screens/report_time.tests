@@ -1,16 +1,13 @@
 // The time of a report whose first try failed goes by the server's clock.
 import test_tabs { BrowserTab, css, open_tab }
-import time
 import extra/data_table { Query }
 import server/scenarios { TestClient, move_clock, wait }
 import ../../share/device_clock { DeviceClock }
-import ../helpers { TestRiver }
+import ../helpers { TestRiver, moment, set_clock }
 import ../main { play }
 import ../reports
 
 with scenarios, test_tabs
-
-fn set_clock(moment: Str) { move_clock((time.parse(moment) else never) - Clock.now()) }
 
 data WrongClock { ahead_by: Duration }
 
@@ -106,7 +103,7 @@ test "whatever the phone's clock says, a time that the form fills in is the serv
     tab.reload()
     expect "{tab.value("Day seen")} {tab.value("Alaska time")}" == shown
     tab.click("Send report")
-    expect times_saved(ann) == [time.parse(seen_at) else never]
+    expect times_saved(ann) == [moment(seen_at)]
   })
 }
 
@@ -130,6 +127,6 @@ test "a time that's typed over the form's own is taken as typed"
     tab.type("Alaska time", typed)
     tab.set_network(:ok)
     tab.click("Send report")
-    expect times_saved(ann) == [time.parse(seen_at) else never]
+    expect times_saved(ann) == [moment(seen_at)]
   })
 }

@@ -4,7 +4,8 @@ import server/scenarios {
   Behavior, anonymous, becomes_true, kill, set_peer, set_peer_behavior, start, wait,
 }
 import ../follows
-import ../mail_helpers { Villages }
+import ../helpers { WatchedRiver }
+import ../mail_helpers { followed_river }
 import ../main { play }
 import ../people
 import ../phones
@@ -14,8 +15,8 @@ with scenarios, test_tabs
 
 fn rows(tab: BrowserTab) -> List<Text> { tab.texts(css(".followers li")) }
 
-fn rows_now(villages: Villages) -> List<Text> {
-  tab = villages.river.cora.open_tab("/people")
+fn rows_now(watched: WatchedRiver) -> List<Text> {
+  tab = watched.river.cora.open_tab("/people")
   shown = rows(tab)
   tab.close()
   shown
@@ -28,36 +29,36 @@ fn row(name: Str, status: Str) -> Text {
 test "followers are waiting through an outage, and mailed after it" {
   set_time_limit(120s)
   play(() => {
-    villages = Villages()
+    (watched, _) = followed_river()
     set_peer("smtp", :down)
-    villages.report_long_jam_until(1h)
-    expect rows_now(villages) == [row("Kalskag", "Waiting"), row("Tuluksak", "Waiting")]
-    villages.report_long_jam_until(5h, since: 1h)
+    watched.report_long_jam_until(1h)
+    expect rows_now(watched) == [row("Kalskag", "Waiting"), row("Tuluksak", "Waiting")]
+    watched.report_long_jam_until(5h, since: 1h)
     kill()
     start([])
-    villages.report_long_jam_until(13h, since: 5h)
+    watched.report_long_jam_until(13h, since: 5h)
     set_peer("smtp", :ok)
     wait(12m)
-    expect rows_now(villages) == ["Kalskag", "Tuluksak", "Bethel"].map(name => row(name, "Mailed"))
+    expect rows_now(watched) == ["Kalskag", "Tuluksak", "Bethel"].map(name => row(name, "Mailed"))
   })
 }
 
 test "an open list keeps up: a refused follower stays waiting, and a change makes others wait" {
   set_time_limit(120s)
   play(() => {
-    villages = Villages()
+    (watched, _) = followed_river()
     set_peer_behavior("smtp", Behavior { response: :status(550), path: "kalskag@example.com" })
-    _ = villages.ann.send(Server.phones.set_mine(Edit.of("", "907-555-0142")))
-    villages.ann.send(Server.follows.start(villages.river.id("Kalskag")))
-    tab = villages.river.cora.open_tab("/people")
-    villages.report_jam()
+    _ = watched.ann.send(Server.phones.set_mine(Edit.of("", "907-555-0142")))
+    watched.ann.send(Server.follows.start(watched.river.id("Kalskag")))
+    tab = watched.river.cora.open_tab("/people")
+    watched.report_jam()
     wait(2m)
     expect rows(tab) == [
       "Kalskag Mailed ann · 907-555-0142 Waiting kalskag · kalskag@example.com",
       row("Tuluksak", "Mailed"),
     ]
 
-    villages.report("Bluff", :rising)
+    watched.report("Bluff", :rising)
     expect becomes_true(5s, () => rows(tab)[1] == row("Tuluksak", "Waiting"))
   })
 }
@@ -65,13 +66,13 @@ test "an open list keeps up: a refused follower stays waiting, and a change make
 test "those who have stopped or been disabled are left out, and only coordinators may ask" {
   set_time_limit(120s)
   play(() => {
-    villages = Villages()
+    (watched, followers) = followed_river()
     set_peer("smtp", :down)
-    villages.report_long_jam_until(2h)
-    villages.followers["Tuluksak"].0.send(Server.follows.stop(villages.river.id("Tuluksak")))
-    villages.river.cora.send(Server.people.set_disabled(villages.followers["Kalskag"].1, true))
-    expect rows_now(villages) == ["Kalskag Nobody follows it", "Tuluksak Nobody follows it"]
-    expect villages.ann.send(Server.whom_to_phone.list()) fails e and e.kind is :forbidden
+    watched.report_long_jam_until(2h)
+    followers.of("Tuluksak").0.send(Server.follows.stop(watched.river.id("Tuluksak")))
+    watched.river.cora.send(Server.people.set_disabled(followers.of("Kalskag").1, true))
+    expect rows_now(watched) == ["Kalskag Nobody follows it", "Tuluksak Nobody follows it"]
+    expect watched.ann.send(Server.whom_to_phone.list()) fails e and e.kind is :forbidden
     expect anonymous().send(Server.whom_to_phone.list()) fails e and e.kind is :signed_out
   })
 }
