@@ -1,33 +1,58 @@
-// What the scenes share.
+// What the tests share. mail_helpers.tests adds followers.
 import calls { Edit, ExportCall }
 import test_server
 import test_tabs { BrowserTab }
 import time
 import server/scenarios { TestClient, move_clock, wait }
 import ../share/places { ListedPoint, Point }
-import ../share/sightings { Ice, Water }
+import ../share/sightings { Ice, Sighting, Water }
 import ./assignments
 import ./people { invited }
 import ./points
 import ./reports { NewReport }
+import ./state { Report, SavedPoint, State }
 
-// The test river's points, going downstream.
-pub const point_names: List<Text> = ["Aniak", "Kalskag", "Bluff", "Tuluksak", "Bethel"]
+// The test river, going downstream. Only the bluff isn't a settlement.
+const test_points: List<Point> = [
+  Point { name: "Aniak", mile: 0 },
+  Point { name: "Kalskag", mile: 30 },
+  Point { name: "Bluff", mile: 50, kind: :lookout },
+  Point { name: "Tuluksak", mile: 90 },
+  Point { name: "Bethel", mile: 140 },
+]
 
-// Cora coordinates five points, of which only the bluff isn't a settlement.
+pub const point_names: List<Text> = test_points.map(it => Text(it.name))
+
+// The test river as it would be saved, for a test that needs no server. Each sighting comes with
+// its point's name, and a point's id is that name in lower case.
+pub fn river_with(sightings: [(Text, Sighting)]) -> State {
+  var db = State {}
+  for point in test_points { db.points.insert(point.name.lower_ascii(), SavedPoint { point }) }
+  for (name, sighting) in sightings { save(edit db, name.lower_ascii(), sighting) }
+  db
+}
+
+// Saves a report straight into the table, with an id that sorts after the earlier ones.
+pub fn save(edit db: State, point_id: Str, sighting: Sighting, is_withdrawn: Bool = false) {
+  db.reports.insert(db.reports.size().zero_pad(4), Report {
+    point_id,
+    sighting,
+    note: "A note",
+    author_id: "ann",
+    received_at: sighting.seen_at,
+    is_withdrawn,
+  })
+}
+
+// The test river on a scene's server, with Cora as its coordinator.
 pub type TestRiver { pub cora: TestClient, pub ids: Map<Text, Text> }
 
 pub fn TestRiver.new() -> TestRiver {
   var river = TestRiver { cora: invited("cora", :coordinator).0, ids: Map() }
 
   // They're added out of order, so that nothing can pass by relying on their ids.
-  for point in [
-    Point { name: "Bethel", mile: 140 },
-    Point { name: "Kalskag", mile: 30 },
-    Point { name: "Aniak", mile: 0 },
-    Point { name: "Tuluksak", mile: 90 },
-    Point { name: "Bluff", mile: 50, kind: :lookout },
-  ] {
+  for i in [4, 1, 0, 3, 2] {
+    point = test_points[i]
     river.ids[point.name] = river.cora.send(Server.points.add(point))
   }
 

@@ -1,34 +1,16 @@
 // Every word that a follower can be mailed. Before you change one, ask whether it could be read as
 // an all-clear.
 import smtp
-import time
 import ../share/places { PlaceName, Point }
 import ../share/sightings { Sighting, Water }
-import ./state { Report, SavedPoint, State }
+import ./helpers { moment, river_with }
+import ./state { SavedPoint, State }
 
 // 3:04 AM in Alaska.
-const night = time.parse("2027-05-04T11:04:00Z") else never
+const night = moment("2027-05-04T11:04:00Z")
 
-// Each point's id is its name in lower case, and each report is a point, its water and its age.
-fn river_with(reports: [(Str, Water, Duration)]) -> State {
-  var db = State {}
-  for point in [
-    Point { name: "Aniak", mile: 0 },
-    Point { name: "Kalskag", mile: 30 },
-    Point { name: "Bluff", mile: 50, kind: :lookout },
-    Point { name: "Tuluksak", mile: 90 },
-    Point { name: "Bethel", mile: 140 },
-  ] {
-    db.points.insert(point.name.lower_ascii(), SavedPoint { point })
-  }
-
-  for i, (point_id, water, ago) in reports {
-    sighting = Sighting { seen_at: night - ago, ice: :solid, water }
-    report = Report { point_id, sighting, note: "A note", author_id: "ann", received_at: night }
-    db.reports.insert("{i}", report)
-  }
-
-  db
+fn seen(name: Str, water: Water, ago: Duration = 0s) -> (Text, Sighting) {
+  (name, Sighting { seen_at: night - ago, ice: :solid, water })
 }
 
 fn letter_for(db: State, point_id: Str, is_practice: Bool = false) -> Letter {
@@ -52,7 +34,7 @@ fn expected(name: Str, subject: Str, paragraphs: [Str]) -> Letter {
 }
 
 test "a possible jam has these words, above and below" {
-  db = river_with([("kalskag", :rising, 0s), ("tuluksak", :falling, 0s)])
+  db = river_with([seen("Kalskag", :rising), seen("Tuluksak", :falling)])
   expect letter_for(db, "kalskag") == expected("Kalskag", "Possible jam near Kalskag", [
     "Possible jam between Kalskag and Tuluksak. Kalskag is just above. Water may back up.",
   ])
@@ -62,7 +44,7 @@ test "a possible jam has these words, above and below" {
 }
 
 test "a jam that isn't ruled out has these words, inside" {
-  db = river_with([("kalskag", :rising, 13h), ("tuluksak", :falling, 13h)])
+  db = river_with([seen("Kalskag", :rising, ago: 13h), seen("Tuluksak", :falling, ago: 13h)])
   expect letter_for(db, "tuluksak") == expected("Tuluksak", "Jam not ruled out near Tuluksak", [
     "Jam not ruled out between Aniak and Bethel. Tuluksak is inside. The jam may be on either side.",
   ])
@@ -70,10 +52,10 @@ test "a jam that isn't ruled out has these words, inside" {
 
 test "marks go downstream, and any possible jam among them gives the subject" {
   db = river_with([
-    ("aniak", :rising, 13h),
-    ("kalskag", :falling, 2h),
-    ("bluff", :rising, 0s),
-    ("tuluksak", :falling, 0s),
+    seen("Aniak", :rising, ago: 13h),
+    seen("Kalskag", :falling, ago: 2h),
+    seen("Bluff", :rising),
+    seen("Tuluksak", :falling),
   ])
   expect letter_for(db, "kalskag") == expected("Kalskag", "Possible jam near Kalskag", [
     "Jam not ruled out between Aniak and Kalskag. Kalskag is just below. A surge may come if it lets go.",
@@ -93,7 +75,7 @@ test "with no marks left, a mail says to keep watching, and a practice's says wh
 }
 
 fn expect_sendable(name: PlaceName) {
-  var db = river_with([("kalskag", :rising, 0s), ("tuluksak", :falling, 0s)])
+  var db = river_with([seen("Kalskag", :rising), seen("Tuluksak", :falling)])
   db.points.put("kalskag", SavedPoint { point: Point { name, mile: 30 } })
   Letter { subject, text } = letter_for(db, "kalskag")
   mailbox = smtp.Mailbox { name: "", address: smtp.Address.parse("a@example.com") else never }

@@ -1,16 +1,5 @@
 import ./breakup/history { hour, seen }
-
-// Saves a report straight into the table, with an id that sorts after the earlier ones.
-pub fn save(edit db: State, point_id: Str, sighting: Sighting, is_withdrawn: Bool = false) {
-  db.reports.insert(db.reports.size().zero_pad(4), Report {
-    point_id,
-    sighting,
-    note: "",
-    author_id: "ann",
-    received_at: sighting.seen_at,
-    is_withdrawn,
-  })
-}
+import ./helpers { save }
 
 test "a history begins with the point's last older sighting that isn't withdrawn, however old" {
   var db = State {}

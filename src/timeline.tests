@@ -1,23 +1,9 @@
 import server/scenarios { anonymous }
-import ../share/places { Mile }
 import ../share/sightings { Ice }
 import ./breakup/history { hour, seen }
 import ./breakup/model { LongJam, ModelReport, Step }
-import ./helpers { TestRiver }
+import ./helpers { TestRiver, point_names, river_with }
 import ./main { play }
-import ./reported { save }
-import ./state { SavedPoint }
-
-// A river with a point for each list of sightings.
-fn river_with(points: [List<Sighting>]) -> State {
-  var db = State {}
-  for i, sightings in points {
-    db.points.insert("{i}", SavedPoint { point: Point { name: "Camp {i}", mile: Mile.units(i) } })
-    for sighting in sightings { save(edit db, "{i}", sighting) }
-  }
-
-  db
-}
 
 // Where the front crosses the first point, on the diagram that ends at this hour.
 fn front(db: State, last_hour: Int, days: Days) -> Moment? {
@@ -25,7 +11,7 @@ fn front(db: State, last_hour: Int, days: Days) -> Moment? {
 }
 
 fn ice_at(changes: [(Int, Ice)]) -> State {
-  river_with([changes.map(((at_hour, ice)) => seen(at_hour, :steady, ice))])
+  river_with(changes.map(((at_hour, ice)) => (Text("Aniak"), seen(at_hour, :steady, ice))))
 }
 
 test "a spell lasts until the next sighting, or for twelve hours" {
@@ -105,7 +91,8 @@ test "the diagram of a long jam agrees with the model too" (jam: LongJam, days: 
 }
 
 fn compare_with_model(sent: [ModelReport], days: Days, last: Int) {
-  shown = ending(river_with(model.by_point(sent)), hour(2_000), hour(last), days)
+  db = river_with(sent.map(it => (point_names[it.point], seen(it.hour, it.water))))
+  shown = ending(db, hour(2_000), hour(last), days)
   expected = model.hourly_marks(sent, shown.lanes.size, last)
   for asked in max(last - 24 * days, 0)..last {
     at = hour(asked)
