@@ -1,28 +1,17 @@
-import test_server
-import test_tabs { BrowserTab, css, open_tab }
+import test_tabs { css, open_tab }
 import server/scenarios { becomes_true, kill, move_clock, set_disk_fault, start, wait }
 import ../account { sign_in_by_form }
 import ../assignments
 import ../helpers { TestRiver }
 import ../main { play }
 import ../reports { over_the_limit }
+import ./report_helpers { fill_in, logged, lost_replies, lost_requests, open_form, send_over }
 
 with scenarios, test_tabs
 
-fn logged() -> List<Text> {
-  open_tab("/log", browser: "visitor").texts(css("tbody tr:has(.seen)"))
-}
-
-fn times_logged() -> List<Text> { open_tab("/log", browser: "visitor").texts(css(".seen")) }
-
-fn fill_in(tab: BrowserTab) {
-  tab.click("Moving")
-  tab.click("Rising")
-}
-
 test "an observer with one point reports in three taps" {
   play(() => {
-    tab = TestRiver().observer("ann", ["Kalskag"]).0.open_tab("/report")
+    tab = open_form(["Kalskag"])
     expect tab.is_checked("Kalskag")
     fill_in(tab)
     tab.click("Send report")
@@ -34,7 +23,7 @@ test "an observer with one point reports in three taps" {
 
 test "an observer picks among their own points, and gives an earlier time in Alaska time" {
   play(() => {
-    tab = TestRiver().observer("ann", ["Bethel", "Aniak"]).0.open_tab("/report")
+    tab = open_form(["Bethel", "Aniak"])
     expect tab.texts(css("label:has([name=point_id])")) == ["Aniak", "Bethel"]
     fill_in(tab)
     tab.click("Send report")
@@ -55,10 +44,9 @@ test "an observer picks among their own points, and gives an earlier time in Ala
 
 test "a report is saved once, whatever the network does" {
   play(() => {
-    tab = TestRiver().observer("ann", ["Aniak"]).0.open_tab("/report")
+    tab = open_form(["Aniak"])
     fill_in(tab)
-    tab.set_network(each(:lost_request(1), :lost_reply(1), :repeat(5s)))
-    tab.click("Send report")
+    send_over(tab, each(:lost_request(1), :lost_reply(1), :repeat(5s)))
     wait(45s)
     expect logged().size == 1
   })
@@ -67,12 +55,9 @@ test "a report is saved once, whatever the network does" {
 test "a report that can't be sent for hours keeps the time that it was seen" {
   set_time_limit(120s)
   play(() => {
-    tab = TestRiver().observer("ann", ["Aniak"]).0.open_tab("/report")
+    tab = open_form(["Aniak"])
     fill_in(tab)
-    tab.set_network(:offline)
-    tab.click("Send report")
-    wait(3h)
-    tab.set_network(:ok)
+    send_over(tab, :offline, lasting: 3h)
     tab.click("Send report")
     expect logged() == ["Mar 1, 2027, 12:00 AM Sent Mar 1, 3:00 AM Aniak Mile 0 Moving Rising"]
   })
@@ -84,8 +69,7 @@ test "an observer who is taken off a point while their report is on its way is t
     (ann, ann_id) = river.observer("ann", ["Aniak"])
     tab = ann.open_tab("/report")
     fill_in(tab)
-    tab.set_network(:late_request(1s))
-    tab.click("Send report")
+    send_over(tab, :late_request(1s))
     river.cora.send(Server.assignments.remove(river.id("Aniak"), ann_id))
     expect becomes_true(5s, () => tab.has_text(css("body"), "You aren't assigned to that point."))
     expect logged().is_empty()
@@ -138,10 +122,9 @@ test "however an observer's points change, a report is saved where it was begun,
 test "a report that's lost on a weak signal keeps the time that it was seen" {
   set_time_limit(120s)
   play(() => {
-    tab = TestRiver().observer("ann", ["Aniak"]).0.open_tab("/report")
+    tab = open_form(["Aniak"])
     fill_in(tab)
-    tab.set_network(:lost_request(test_server.every_time))
-    tab.click("Send report")
+    send_over(tab, lost_requests)
     wait(2m)
     expect tab.is_visible("This may or may not have been saved. Please check.")
     tab.set_network(:ok)
@@ -171,8 +154,8 @@ test "whatever stops a report, it's saved once, with the time of the first try" 
     fill_in(tab)
     match trouble {
       :no_signal => tab.set_network(:offline)
-      :lost_requests => tab.set_network(:lost_request(test_server.every_time))
-      :lost_replies => tab.set_network(:lost_reply(test_server.every_time))
+      :lost_requests => tab.set_network(lost_requests)
+      :lost_replies => tab.set_network(lost_replies)
       :server_down => kill()
       :disk_full => set_disk_fault(:full)
       :unassigned | :signed_out => tab.set_network(:late_request(1s))
@@ -197,7 +180,7 @@ test "whatever stops a report, it's saved once, with the time of the first try" 
     wait(1m)
     expect tab.is_checked("Aniak")
     tab.click("Send report")
-    expect times_logged() == ["Mar 1, 2027, 12:00 AM"]
+    expect open_tab("/log", browser: "visitor").texts(css(".seen")) == ["Mar 1, 2027, 12:00 AM"]
   })
 }
 
@@ -226,10 +209,9 @@ test "a report that's over the limit stays in the form, with its time, until it 
 
 test "the form doesn't show the phone's own time while a report is on its way" {
   play(() => {
-    tab = TestRiver().observer("ann", ["Aniak"]).0.open_tab("/report")
+    tab = open_form(["Aniak"])
     fill_in(tab)
-    tab.set_network(:late_reply(1s))
-    tab.click("Send report")
+    send_over(tab, :late_reply(1s))
     expect tab.is_visible("Seen just now.")
       and not tab.is_visible("Sent: ice moving, water rising.")
     wait(2s)
@@ -240,10 +222,9 @@ test "the form doesn't show the phone's own time while a report is on its way" {
 test "a report that couldn't be sent is still there after the phone reloads the page" {
   set_time_limit(120s)
   play(() => {
-    tab = TestRiver().observer("ann", ["Aniak"]).0.open_tab("/report")
+    tab = open_form(["Aniak"])
     fill_in(tab)
-    tab.set_network(:offline)
-    tab.click("Send report")
+    send_over(tab, :offline)
     wait(1m)
     move_clock(3h)
     tab.set_network(:ok)
@@ -268,8 +249,7 @@ test "however its observer leaves and comes back, an unsent report is whole, and
     if progress is :given_an_earlier_time {
       tab.click("I saw it earlier")
     } else {
-      tab.set_network(:lost_request(test_server.every_time))
-      tab.click("Send report")
+      send_over(tab, lost_requests)
     }
 
     if progress is :not_sent { wait(2m) }
@@ -302,10 +282,9 @@ test "however its observer leaves and comes back, an unsent report is whole, and
 
 test "a report that was saved as its page reloaded isn't sent again unawares" {
   play(() => {
-    tab = TestRiver().observer("ann", ["Aniak"]).0.open_tab("/report")
+    tab = open_form(["Aniak"])
     fill_in(tab)
-    tab.set_network(:late_reply(1s))
-    tab.click("Send report")
+    send_over(tab, :late_reply(1s))
     tab.reload()
     wait(20s)
     expect tab.has_text(css("form"), "This may already have been saved.")

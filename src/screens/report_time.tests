@@ -1,11 +1,12 @@
 // The time of a report whose first try failed goes by the server's clock.
-import test_tabs { BrowserTab, css, open_tab }
+import test_tabs { css, open_tab }
 import extra/data_table { Query }
 import server/scenarios { TestClient, move_clock, wait }
 import ../../share/device_clock { DeviceClock }
 import ../helpers { TestRiver, moment, set_clock }
 import ../main { play }
 import ../reports
+import ./report_helpers { fill_in, send_over }
 
 with scenarios, test_tabs
 
@@ -13,13 +14,6 @@ data WrongClock { ahead_by: Duration }
 
 WrongClock is DeviceClock {
   fn now(self) -> Moment { Clock.now() + @ahead_by }
-}
-
-fn try_with_no_signal(tab: BrowserTab) {
-  tab.set_network(:offline)
-  tab.click("Moving")
-  tab.click("Rising")
-  tab.click("Send report")
 }
 
 test "a second try from a phone that's an hour wrong is saved at the right time, and marks the jam"
@@ -34,7 +28,8 @@ test "a second try from a phone that's an hour wrong is saved at the right time,
     _ = ann.send(river.report("Kalskag", :solid, :steady, ago: 20m))
     _ = bo.send(river.report("Tuluksak", :solid, :falling, ago: 20m))
     tab = ann.open_tab("/report")
-    try_with_no_signal(tab)
+    fill_in(tab)
+    send_over(tab, :offline)
     wait(1m)
     move_clock(29m)
     expect tab.value("Alaska time") == "12:00"
@@ -60,9 +55,8 @@ test "a second try in the hour that repeats is later than a report from that hou
     _ = ann.send(river.report("Kalskag", :solid, :steady))
     move_clock(45m)
     tab = ann.open_tab("/report")
-    try_with_no_signal(tab)
-    wait(1m)
-    tab.set_network(:ok)
+    fill_in(tab)
+    send_over(tab, :offline, lasting: 1m)
     expect tab.value("Alaska time") == "01:30"
     tab.click("Send report")
     tab.click("Log")
@@ -94,8 +88,7 @@ test "whatever the phone's clock says, a time that the form fills in is the serv
     wait(3m + 20s)
     if timing is :failed_try_after_back { tab.back() }
     move_clock(3h)
-    tab.click("Moving")
-    tab.click("Rising")
+    fill_in(tab)
     tab.click(if timing is :saw_it_earlier { "I saw it earlier" } else { "Send report" })
     wait(1m)
     move_clock(2h)
@@ -122,7 +115,8 @@ test "a time that's typed over the form's own is taken as typed"
     set_clock("2027-11-07T01:30:00-09:00")
     (ann, _) = TestRiver().observer("ann", ["Kalskag"])
     tab = ann.open_tab("/report")
-    try_with_no_signal(tab)
+    fill_in(tab)
+    send_over(tab, :offline)
     wait(1m)
     tab.type("Alaska time", typed)
     tab.set_network(:ok)

@@ -1,21 +1,13 @@
 // When the page says "Sent", that sighting is saved, exactly once.
-import test_server
+import test_server { NetworkMode }
 import test_tabs { BrowserTab, css, open_tab }
 import server/scenarios { move_clock, wait }
 import ../assignments
 import ../helpers { TestRiver }
 import ../main { play }
+import ./report_helpers { fill_in, logged, lost_replies, lost_requests, open_form, send_over }
 
 with scenarios, test_tabs
-
-fn try_for_three_minutes(tab: BrowserTab, network: test_server.NetworkMode) {
-  tab.click("Moving")
-  tab.click("Rising")
-  tab.set_network(network)
-  tab.click("Send report")
-  wait(3m)
-  tab.set_network(:ok)
-}
 
 test "a sighting that's made just now is saved, though it's like one whose replies were lost" {
   set_time_limit(120s)
@@ -24,7 +16,8 @@ test "a sighting that's made just now is saved, though it's like one whose repli
     river = TestRiver()
     (bo, _) = river.observer("bo", ["Tuluksak", "Bethel"])
     tab = river.observer("ann", ["Kalskag"]).0.open_tab("/report")
-    try_for_three_minutes(tab, :lost_reply(test_server.every_time))
+    fill_in(tab)
+    send_over(tab, lost_replies, lasting: 3m)
     move_clock(13h)
     wait(1m)
     _ = bo.send(river.report("Tuluksak", :solid, :falling))
@@ -42,6 +35,12 @@ test "a sighting that's made just now is saved, though it's like one whose repli
 }
 
 type FirstTry = saved | lost | no_signal
+
+table FirstTry.network(self) -> NetworkMode {
+  :saved     => lost_replies
+  :lost      => lost_requests
+  :no_signal => :offline
+}
 
 type NextStep =
   | nothing
@@ -62,13 +61,9 @@ test "whatever follows a failed try, once the page says Sent each sighting is sa
   (gap, later) =
     each<(Duration, Str)>((10m, "Mar 1, 2027, 12:13 AM"), (30h, "Mar 2, 2027, 6:03 AM"))
   play(() => {
-    tab = TestRiver().observer("ann", ["Kalskag"]).0.open_tab("/report")
-    try_for_three_minutes(tab, match first_try {
-      :saved => :lost_reply(test_server.every_time)
-      :lost => :lost_request(test_server.every_time)
-      :no_signal => :offline
-    })
-
+    tab = open_form(["Kalskag"])
+    fill_in(tab)
+    send_over(tab, first_try.network(), lasting: 3m)
     move_clock(gap)
     wait(20s)
     take_step(tab, next_step)
@@ -82,16 +77,23 @@ test "whatever follows a failed try, once the page says Sent each sighting is sa
     }
 
     expect says_sent(tab) and tab.count(css("[role=alert]")) == 0
-    first = "Mar 1, 2027, 12:00 AM Moving Rising"
-    sent = match next_step {
-      :nothing | :reload | :other_water_and_back => first
-      :just_now | :just_now_and_reload | :reload_and_just_now => "{later} Moving Rising"
-      :other_water => "Mar 1, 2027, 12:00 AM Moving Steady"
-      :other_time => "Mar 1, 2027, 12:02 AM Moving Rising"
-      :add_note => "{first} Over the ramp"
+    late = if gap == 30h { " Sent Mar 2, 6:03 AM" } else { "" }
+    (seen, what) = match next_step {
+      :nothing | :reload | :other_water_and_back => ("Mar 1, 2027, 12:00 AM{late}", "Rising")
+      :just_now | :just_now_and_reload | :reload_and_just_now => (Text(later), "Rising")
+      :other_water => ("Mar 1, 2027, 12:00 AM{late}", "Steady")
+      :other_time => ("Mar 1, 2027, 12:02 AM{late}", "Rising")
+      :add_note => ("Mar 1, 2027, 12:00 AM{late}", "Rising Over the ramp")
     }
 
-    expect logged() == if first_try is :saved and sent != first { [sent, first] } else { [sent] }
+    first = "Mar 1, 2027, 12:00 AM Kalskag Mile 30 Moving Rising"
+    second = "{seen} Kalskag Mile 30 Moving {what}"
+    is_unchanged = next_step is :nothing | :reload | :other_water_and_back
+    expect logged() == match (first_try, is_unchanged) {
+      (:saved, true) => [first]
+      (:saved, false) => [second, first]
+      else => [second]
+    }
   })
 }
 
@@ -114,17 +116,12 @@ fn take_step(tab: BrowserTab, step: NextStep) {
 
 fn says_sent(tab: BrowserTab) -> Bool { tab.has_text(css("body"), "Sent: ice moving") }
 
-// Each report's time, ice, water and note, starting with the one that counts.
-fn logged() -> List<Text> {
-  cells = open_tab("/log", browser: "visitor").texts(css("tbody :is(.seen, .reading, q)"))
-  cells.join(" ").split_text("Mar ").list()[1..].map(row => "Mar {row.trim()}")
-}
-
 test "a try that was set aside doesn't stop a later report, on a page that's opened afresh" {
   set_time_limit(120s)
   play(() => {
-    tab = TestRiver().observer("ann", ["Kalskag"]).0.open_tab("/report")
-    try_for_three_minutes(tab, :lost_reply(test_server.every_time))
+    tab = open_form(["Kalskag"])
+    fill_in(tab)
+    send_over(tab, lost_replies, lasting: 3m)
     tab.click("I saw it just now")
     tab.click("Send report")
     wait(1m)
@@ -144,7 +141,8 @@ test "\"I saw it just now\" keeps what was entered, and the point that it was be
     (ann, ann_id) = river.observer("ann", ["Kalskag"])
     tab = ann.open_tab("/report")
     tab.type("Note", "Over the ramp")
-    try_for_three_minutes(tab, :offline)
+    fill_in(tab)
+    send_over(tab, :offline, lasting: 3m)
     if moved != "before" { tab.click("I saw it just now") }
     if moved != "never" {
       river.cora.send(Server.assignments.add(river.id("Aniak"), ann_id))
@@ -154,7 +152,7 @@ test "\"I saw it just now\" keeps what was entered, and the point that it was be
     wait(20s)
     if moved == "before" { tab.click("I saw it just now") }
     tab.click("Send report")
-    saved: List<Text> = ["Mar 1, 2027, 12:03 AM Moving Rising Over the ramp"]
+    saved: List<Text> = ["Mar 1, 2027, 12:03 AM Kalskag Mile 30 Moving Rising Over the ramp"]
     expect logged() == if moved == "never" { saved } else { [] }
     expect tab.is_visible("This is required.") == (moved != "never")
   })
