@@ -8,6 +8,22 @@ with scenarios, test_tabs
 
 const alert = "This page has had no news since Mar 1, 12:00 AM. The river may have changed."
 
+test "a page that has lost touch says so, until it's back" {
+  set_time_limit(120s)
+  play(() => {
+    tab = open_tab("/")
+    wait(390s)
+    expect tab.count(css("main .alert")) == 0
+    tab.set_network(:offline)
+    wait(6m)
+    expect tab.is_visible(
+      "This page has had no news since Mar 1, 12:06 AM. The river may have changed."
+    )
+    tab.set_network(:ok)
+    expect becomes_true(1m, () => tab.count(css("main .alert")) == 0)
+  })
+}
+
 test "a phone that wakes with no signal doesn't pass off last night's river as the present" {
   play(() => {
     river = TestRiver()

@@ -1,14 +1,104 @@
-// The time of a report whose first try failed goes by the server's clock.
+// A second try keeps the time of the first, which goes by the server's clock.
 import test_tabs { css, open_tab }
 import extra/data_table { Query }
-import server/scenarios { TestClient, move_clock, wait }
+import server/scenarios { TestClient, kill, move_clock, set_disk_fault, start, wait }
 import ../../share/device_clock { DeviceClock }
+import ../account { sign_in_by_form }
+import ../assignments
 import ../helpers { TestRiver, moment, set_clock }
 import ../main { play }
 import ../reports
-import ./report_helpers { fill_in, send_over }
+import ./report_helpers { fill_in, logged, lost_replies, lost_requests, open_form, send_over }
 
 with scenarios, test_tabs
+
+test "the form goes on saying \"Seen just now\" while the first try is on its way" {
+  play(() => {
+    tab = open_form(["Aniak"])
+    fill_in(tab)
+    send_over(tab, :late_reply(1s))
+    expect tab.is_visible("Seen just now.")
+      and not tab.is_visible("Sent: ice moving, water rising.")
+    wait(2s)
+    expect tab.is_visible("Seen just now.") and tab.is_visible("Sent: ice moving, water rising.")
+  })
+}
+
+test "a report that can't be sent for hours keeps the time that it was seen" {
+  set_time_limit(120s)
+  play(() => {
+    tab = open_form(["Aniak"])
+    fill_in(tab)
+    send_over(tab, :offline, lasting: 3h)
+    tab.click("Send report")
+    expect logged() == ["Mar 1, 2027, 12:00 AM Sent Mar 1, 3:00 AM Aniak Mile 0 Moving Rising"]
+  })
+}
+
+test "a report that's lost on a weak signal keeps the time that it was seen" {
+  set_time_limit(120s)
+  play(() => {
+    tab = open_form(["Aniak"])
+    fill_in(tab)
+    send_over(tab, lost_requests)
+    wait(2m)
+    expect tab.is_visible("This may or may not have been saved. Please check.")
+    tab.set_network(:ok)
+    move_clock(3h)
+    tab.click("Send report")
+    expect logged() == ["Mar 1, 2027, 12:00 AM Sent Mar 1, 3:02 AM Aniak Mile 0 Moving Rising"]
+  })
+}
+
+type Trouble =
+  | no_signal
+  | lost_requests
+  | lost_replies
+  | server_down
+  | disk_full
+  | unassigned
+  | signed_out
+
+test "whatever stops a report, it's saved once, with the time of the first try" {
+  set_time_limit(120s)
+  trouble = each(Trouble.all)
+  play(() => {
+    river = TestRiver()
+    (ann, ann_id) = river.observer("ann", ["Aniak", "Bethel"])
+    tab = ann.open_tab("/report")
+    tab.click("Aniak")
+    fill_in(tab)
+    match trouble {
+      :no_signal => tab.set_network(:offline)
+      :lost_requests => tab.set_network(lost_requests)
+      :lost_replies => tab.set_network(lost_replies)
+      :server_down => kill()
+      :disk_full => set_disk_fault(:full)
+      :unassigned | :signed_out => tab.set_network(:late_request(1s))
+    }
+
+    tab.click("Send report")
+    if trouble is :unassigned {
+      river.cora.send(Server.assignments.remove(river.id("Aniak"), ann_id))
+    }
+
+    if trouble is :signed_out { _ = ann.post("/_calls/sign_out", "") }
+    wait(2m)
+    match trouble {
+      :no_signal | :lost_requests | :lost_replies => tab.set_network(:ok)
+      :server_down => start([])
+      :disk_full => set_disk_fault(:ok)
+      :unassigned => river.cora.send(Server.assignments.add(river.id("Aniak"), ann_id))
+      :signed_out => sign_in_by_form(tab, "ann", "a-password")
+    }
+
+    move_clock(3h)
+    wait(1m)
+    expect tab.is_checked("Aniak")
+    tab.click("Send report")
+    expect open_tab("/log", browser: "visitor").texts(css(".seen")) == ["Mar 1, 2027, 12:00 AM"]
+  })
+}
 
 data WrongClock { ahead_by: Duration }
 

@@ -44,22 +44,6 @@ test "each point shows its latest sighting, or is unknown after twelve hours" {
   })
 }
 
-test "a page that has lost touch says so, until it's back" {
-  set_time_limit(120s)
-  play(() => {
-    tab = open_tab("/")
-    wait(390s)
-    expect tab.count(css("main .alert")) == 0
-    tab.set_network(:offline)
-    wait(6m)
-    expect tab.is_visible(
-      "This page has had no news since Mar 1, 12:06 AM. The river may have changed."
-    )
-    tab.set_network(:ok)
-    expect becomes_true(1m, () => tab.count(css("main .alert")) == 0)
-  })
-}
-
 test "every screen fits a phone" {
   set_time_limit(120s)
   play(() => {

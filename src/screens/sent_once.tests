@@ -2,12 +2,35 @@
 import test_server { NetworkMode }
 import test_tabs { BrowserTab, css, open_tab }
 import server/scenarios { move_clock, wait }
-import ../assignments
 import ../helpers { TestRiver }
 import ../main { play }
 import ./report_helpers { fill_in, logged, lost_replies, lost_requests, open_form, send_over }
 
 with scenarios, test_tabs
+
+test "a report is saved once, whatever the network does" {
+  play(() => {
+    tab = open_form(["Aniak"])
+    fill_in(tab)
+    send_over(tab, each(:lost_request(1), :lost_reply(1), :repeat(5s)))
+    wait(45s)
+    expect logged().size == 1
+  })
+}
+
+test "a report that was saved as its page reloaded isn't sent again unawares" {
+  play(() => {
+    tab = open_form(["Aniak"])
+    fill_in(tab)
+    send_over(tab, :late_reply(1s))
+    tab.reload()
+    wait(20s)
+    expect tab.has_text(css("form"), "This may already have been saved.")
+    tab.click("It was saved")
+    expect logged().size == 1 and not tab.is_checked("Rising")
+    expect tab.is_checked("Aniak") and tab.is_visible("Seen just now.")
+  })
+}
 
 test "a sighting that's made just now is saved, though it's like one whose replies were lost" {
   set_time_limit(120s)
@@ -130,30 +153,5 @@ test "a try that was set aside doesn't stop a later report, on a page that's ope
     tab.click("Steady")
     tab.click("Send report")
     expect says_sent(tab) and logged().size == 3
-  })
-}
-
-test "\"I saw it just now\" keeps what was entered, and the point that it was begun for" {
-  set_time_limit(120s)
-  moved = each("never", "before", "after")
-  play(() => {
-    river = TestRiver()
-    (ann, ann_id) = river.observer("ann", ["Kalskag"])
-    tab = ann.open_tab("/report")
-    tab.type("Note", "Over the ramp")
-    fill_in(tab)
-    send_over(tab, :offline, lasting: 3m)
-    if moved != "before" { tab.click("I saw it just now") }
-    if moved != "never" {
-      river.cora.send(Server.assignments.add(river.id("Aniak"), ann_id))
-      river.cora.send(Server.assignments.remove(river.id("Kalskag"), ann_id))
-    }
-
-    wait(20s)
-    if moved == "before" { tab.click("I saw it just now") }
-    tab.click("Send report")
-    saved: List<Text> = ["Mar 1, 2027, 12:03 AM Kalskag Mile 30 Moving Rising Over the ramp"]
-    expect logged() == if moved == "never" { saved } else { [] }
-    expect tab.is_visible("This is required.") == (moved != "never")
   })
 }
