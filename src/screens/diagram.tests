@@ -66,6 +66,16 @@ test "looking back moves the diagram, but the warning above it stays in the pres
   })
 }
 
+test "\"Later\" goes on to the present once that's less than half a diagram further" {
+  play(() => {
+    _ = TestRiver()
+    tab = open_tab("/?days=14&until=2027-02-09T09:00:00Z")
+    expect tab.texts(css(".period")) == ["Jan 26, 2027, 12:00 AM to Feb 9, 12:00 AM"]
+    tab.click("Later")
+    expect tab.texts(css(".period")) == ["Feb 15, 2027, 12:00 AM to now"]
+  })
+}
+
 // It's noon on Mar 1, 2027, and the field begins at Feb 26.
 fn open_last_day() -> BrowserTab {
   move_clock(12h)

@@ -3,6 +3,7 @@ import test_tabs { BrowserTab, css, open_tab, role }
 import server/scenarios { becomes_true, move_clock, wait }
 import ../helpers { TestRiver, lose_only }
 import ../main { play }
+import ./report_helpers { open_form }
 
 with scenarios, test_tabs
 
@@ -158,6 +159,32 @@ test "setting the server's clock back doesn't put off the alert for an old river
     lose_only(tab, "overview/current")
     move_clock(-1h)
     wait(310s)
+    expect alerts(tab) == [alert]
+  })
+}
+
+test "a form that has lost its signal alerts once, and still knows the time" {
+  set_time_limit(120s)
+  play(() => {
+    tab = open_form(["Kalskag"])
+    tab.set_network(:offline)
+    wait(7m)
+    expect alerts(tab) == [alert]
+    tab.click("I saw it earlier")
+    expect tab.value("Day seen") == "2027-03-01" and tab.value("Alaska time") == "00:07"
+  })
+}
+
+test "the five minutes count from when the page heard the minute, even if it knows the second" {
+  set_time_limit(120s)
+  play(() => {
+    (ann, _) = TestRiver().observer("ann", ["Kalskag"])
+    wait(45s)
+    tab = ann.open_tab("/report")
+    tab.set_network(:offline)
+    wait(290s)
+    expect alerts(tab) == []
+    wait(20s)
     expect alerts(tab) == [alert]
   })
 }

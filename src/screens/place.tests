@@ -1,6 +1,6 @@
 import test_tabs { css, open_tab }
 import server/scenarios
-import ../helpers { TestRiver }
+import ../helpers { TestRiver, WatchedRiver }
 import ../main { play }
 
 with scenarios, test_tabs
@@ -29,5 +29,21 @@ test "a point's page has its own reports, and says how near a possible jam is" {
 
     tab.visit("/at/nowhere")
     expect tab.is_visible("That point isn't on the river's list.")
+  })
+}
+
+test "a point's page sums up each mark, starting with the possible jam" {
+  play(() => {
+    watched = WatchedRiver()
+    watched.report("Aniak", :rising, ago: 13h)
+    watched.report("Kalskag", :falling, ago: 13h)
+    watched.report("Bluff", :steady)
+    watched.report("Tuluksak", :rising)
+    watched.report("Bethel", :falling)
+    tab = open_tab("/at/{watched.river.id("Kalskag")}")
+    expect tab.texts(css(".summary > div"))[1..]
+      == ["Possible jam From 60 mi downstream", "Jam not ruled out On either side"]
+    expect tab.texts(css(".jam-card h2"))
+      == ["Between Tuluksak and Bethel", "Between Aniak and Bluff"]
   })
 }

@@ -171,6 +171,53 @@ test "whichever query fails as a practice starts or ends, no screen mixes or mis
   })
 }
 
+test "People leaves out just what needs the assignments, while those are still a practice's" {
+  set_time_limit(120s)
+  play(() => {
+    admin = signed_in("admin")
+    admin.send(Server.practice.start())
+    tab = admin.open_tab("/people")
+    lose_only(tab, "assignments/list")
+    admin.send(Server.practice.end())
+    river = TestRiver()
+    (ann, _) = river.observer("ann", ["Kalskag", "Tuluksak"])
+    _ = ann.send(river.report("Kalskag", :solid, :rising))
+    _ = ann.send(river.report("Tuluksak", :solid, :falling))
+    wait(10s)
+    expect not has_banner(tab)
+    expect tab.texts(css(".followers li"))
+      == ["Kalskag Nobody follows it", "Tuluksak Nobody follows it"]
+    expect tab.texts(css("main > section"))[1] == "Silent points, and who to call {left_out}"
+    expect tab.texts(css("tbody tr")) == [
+      "Admin admin@example.com admin",
+      "ann ann@example.com observer",
+      "cora cora@example.com coordinator",
+    ]
+
+    tab.set_network(:ok)
+    wait(15s)
+    expect tab.texts(css(".calls .row")) == ["Bluff In a bracket", "Aniak", "Bethel"]
+    expect tab.texts(css("tbody tr"))[1] == "ann ann@example.com observer Kalskag, Tuluksak"
+  })
+}
+
+test "an old list with no points in it doesn't make a practice's screen a real one" {
+  set_time_limit(120s)
+  (address, lost, is_shown) = each<(Str, Str, Bool)>(
+    ("/people", "assignments/list", true),
+    ("/report", "reports/my_points", false),
+    ("/account", "follows/mine", false),
+  )
+  play(() => {
+    admin = signed_in("admin")
+    tab = admin.open_tab(address)
+    lose_only(tab, lost)
+    start_practice(admin)
+    wait(10s)
+    expect has_banner(tab) and shows_practice(tab) == is_shown and not tab.is_visible(left_out)
+  })
+}
+
 test "Back to any screen, after a practice has started or ended, has the banner that it had" {
   set_time_limit(120s)
   ((address, _), is_ending) = (each(screens), each(true, false))

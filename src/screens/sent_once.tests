@@ -1,9 +1,11 @@
 // When the page says "Sent", that sighting is saved, exactly once.
 import test_server { NetworkMode }
 import test_tabs { BrowserTab, css, open_tab }
+import extra/data_table { Query }
 import server/scenarios { move_clock, wait }
 import ../helpers { TestRiver }
 import ../main { play }
+import ../reports
 import ./report_helpers { fill_in, logged, lost_replies, lost_requests, open_form, send_over }
 
 with scenarios, test_tabs
@@ -153,5 +155,47 @@ test "a try that was set aside doesn't stop a later report, on a page that's ope
     tab.click("Steady")
     tab.click("Send report")
     expect says_sent(tab) and logged().size == 3
+  })
+}
+
+const stopped = "Your earlier try was saved, so this one wasn't sent. Please check."
+
+test "another point makes another report, once the page has said that the first was saved" {
+  set_time_limit(120s)
+  play(() => {
+    tab = open_form(["Aniak", "Kalskag"])
+    tab.click("Kalskag")
+    fill_in(tab)
+    send_over(tab, lost_replies, lasting: 3m)
+    tab.click("Aniak")
+    tab.click("Send report")
+    expect tab.is_visible(stopped) and not says_sent(tab)
+    wait(1s)
+    tab.click("Send report")
+    expect says_sent(tab)
+      and logged() == [
+        "Mar 1, 2027, 12:00 AM Aniak Mile 0 Moving Rising",
+        "Mar 1, 2027, 12:00 AM Kalskag Mile 30 Moving Rising",
+      ]
+  })
+}
+
+test "sending the unchanged form doesn't bring back a report that has been withdrawn" {
+  set_time_limit(120s)
+  play(() => {
+    river = TestRiver()
+    tab = river.observer("ann", ["Kalskag"]).0.open_tab("/report")
+    fill_in(tab)
+    send_over(tab, lost_replies, lasting: 3m)
+    [saved] = river.cora.send(Server.reports.log(none, Query {})).rows else never
+    river.cora.send(Server.reports.withdraw(saved.id))
+    tab.click("Send report")
+    expect not says_sent(tab)
+    wait(1s)
+    tab.click("Send report")
+    expect says_sent(tab)
+    expect logged() == ["Mar 1, 2027, 12:00 AM Kalskag Mile 30 Moving Rising Withdrawn"]
+    expect open_tab("/at/{river.id("Kalskag")}").texts(css(".summary dd"))
+      == ["Unknown", "No reports yet"]
   })
 }

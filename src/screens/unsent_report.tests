@@ -1,9 +1,9 @@
 // A report that hasn't been sent stays on the observer's device, and is put back in the form.
 import test_tabs
 import server/scenarios { move_clock, wait }
-import ../helpers { TestRiver }
+import ../helpers { TestRiver, set_clock }
 import ../main { play }
-import ../reports { over_the_limit }
+import ../reports { NewReport, over_the_limit }
 import ./report_helpers { fill_in, logged, lost_requests, open_form, send_over }
 
 with scenarios, test_tabs
@@ -89,5 +89,55 @@ test "however its observer leaves and comes back, an unsent report is whole, and
     // Once it's sent, the next report starts afresh.
     tab.reload()
     expect tab.is_visible("Seen just now.") and not tab.is_checked("Rising")
+  })
+}
+
+test "a report whose Send was never pressed still says \"just now\", twenty hours later" {
+  set_time_limit(120s)
+  play(() => {
+    (ann, _) = TestRiver().observer("ann", ["Kalskag"])
+    closed = ann.open_tab("/report")
+    closed.click("Solid")
+    closed.click("Steady")
+    wait(5s)
+    closed.close()
+    move_clock(20h)
+    tab = ann.open_tab("/report")
+    expect tab.is_checked("Solid") and tab.is_checked("Steady") and tab.is_visible("Seen just now.")
+    expect logged() == []
+    tab.click("Send report")
+    expect logged() == ["Mar 1, 2027, 8:00 PM Kalskag Mile 30 Solid Steady"]
+  })
+}
+
+// What the release of January 2027 left on a phone after a failed try, in the hour that repeats.
+// Phones may still have such reports, so don't bring this up to date to match the form.
+const stored_report: [u8] = embed "stored_report.json"
+const stored_at = "stet-draft/bc5c58d6-108a-44cc-9317-f4255aa85cb2"
+const key_of_its_try = "a233444a-ec2d-47bb-9be1-9ebdf81f3d90 1825583420367"
+
+test "a report that an earlier release stored is put back, with its moment and its key" {
+  set_time_limit(120s)
+  was_saved = each(false, true)
+  play(() => {
+    set_clock("2027-11-07T01:30:20-09:00")
+    river = TestRiver()
+    (ann, _) = river.observer("ann", ["Aniak", "Kalskag"])
+    point_id = river.id("Kalskag")
+    if was_saved {
+      report = NewReport { point_id, ice: :moving, water: :rising, note: "Over the ramp" }
+      _ = ann.send(Server.reports.send(report, key_of_its_try))
+    }
+
+    move_clock(10m)
+    tab = ann.open_tab("/log")
+    tab.store(:unsent, stored_at, stored_report.utf8_lossy().replace("POINT_ID", point_id))
+    tab.visit("/report")
+    expect tab.value("Day seen") == "2027-11-07" and tab.value("Alaska time") == "01:30"
+    tab.click("Send report")
+    expect tab.is_visible("Sent: ice moving, water rising.")
+
+    // The first 1:30 would be over an hour ago, and the log would then say when it was sent.
+    expect logged() == ["Nov 7, 2027, 1:30 AM Kalskag Mile 30 Moving Rising Over the ramp"]
   })
 }
