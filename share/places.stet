@@ -19,5 +19,5 @@ pub data Point { name: PlaceName, mile: Mile, kind: PointKind = :settlement }
 // A point with its id.
 pub data ListedPoint { key id: Text, point: Point }
 
-// The same, for a screen that has nothing else to say whether the point is a practice's.
-pub data ShownPoint { key id: Text, point: Point, is_practice: Bool }
+// Some of the river's points, going downstream.
+pub data PointList { is_practice: Bool, points: List<ListedPoint> }

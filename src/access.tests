@@ -150,7 +150,7 @@ fn set_up_users(name: Str) -> Customer {
     (invited("clerk-{name}", :coordinator), invited("left-{name}", :coordinator))
 
   turn = access_test.names.find(name) else never
-  point_id = admin.send(Server.assignments.list())[turn].id
+  point_id = admin.send(Server.assignments.list()).rows[turn].id
   user_id = id_of(admin, name)
   for (client, id) in [(user, user_id), (leaver, leaver_id)] {
     admin.send(Server.assignments.add(point_id, id))

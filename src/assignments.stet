@@ -6,24 +6,22 @@ import ../share/places { Point }
 import ./points
 import ./state { State }
 
-pub data Assignment { key id: Text, point: Point, observer_ids: List<Text>, is_practice: Bool }
+pub data Assignment { key id: Text, point: Point, observer_ids: List<Text> }
 
 pub Assignment is fields.Fields
 
-export query list(_: Staff, db: State) -> List<Assignment> {
-  claim if succeeds {
-    every it in result { it.is_practice == db.is_practice }
-  }
+// A row for each point, going downstream.
+pub data AssignmentList { is_practice: Bool, rows: List<Assignment> }
 
-  db.points.all_by(it => it.mile).map(row => {
+export query list(_: Staff, db: State) -> AssignmentList {
+  claim if succeeds { result.is_practice == db.is_practice }
+
+  rows = db.points.all_by(it => it.mile).map(row => {
     saved = row.value()
-    Assignment {
-      id: row.key(),
-      point: saved.point,
-      observer_ids: saved.observer_ids,
-      is_practice: db.is_practice,
-    }
+    Assignment { id: row.key(), point: saved.point, observer_ids: saved.observer_ids }
   })
+
+  AssignmentList { is_practice: db.is_practice, rows }
 }
 
 // This and `remove` change one observer at a time, so that two coordinators can't undo each other.

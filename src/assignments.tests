@@ -12,7 +12,7 @@ import ./points
 with scenarios
 
 fn observers_at_aniak(river: TestRiver) -> List<Text> {
-  copy river.cora.send(Server.assignments.list())[0].observer_ids
+  copy river.cora.send(Server.assignments.list()).rows[0].observer_ids
 }
 
 test "a coordinator assigns an observer, and takes them off again" with test_tabs {
@@ -50,7 +50,7 @@ test "picking or removing Ann leaves Bo assigned, though the field has never hea
 
 // Each point's name with each of its observers' ids.
 fn all_assignments(river: TestRiver) -> List<(Text, Text)> {
-  listed = river.cora.send(Server.assignments.list())
+  listed = river.cora.send(Server.assignments.list()).rows
   listed.flat_map(row => row.observer_ids.map(id => (Text(row.point.name), copy id))).sorted()
 }
 

@@ -1,27 +1,28 @@
 // Following a settlement, so as to be mailed about it.
 import calls
 import server/backend { After, Tx, User }
-import ../share/places { ShownPoint }
+import ../share/places { PointList }
 import ./account_mail
 import ./points
 import ./state { Follow, State }
 
 // What this person follows, going downstream, or none for a visitor.
-export query mine(user: User?, db: State) -> List<ShownPoint>? by anyone {
+export query mine(user: User?, db: State) -> PointList? by anyone {
   claim succeeds and (result is none) == (user is none)
   claim if succeeds and user is some(asker) and result is some(listed) {
     every id: Text {
-      (any it in listed { it.id == id })
+      (any it in listed.points { it.id == id })
         == (db.points.row(id) is not none and db.follows.row((id, asker.id)) is not none)
     }
   }
 
-  claim if succeeds and result is some(listed) {
-    every it in listed { it.is_practice == db.is_practice }
-  }
+  claim if succeeds and result is some(listed) { listed.is_practice == db.is_practice }
 
   known = try user
-  points.shown(db).filter(listed => db.follows.has((listed.id, known.id)))
+  PointList {
+    is_practice: db.is_practice,
+    points: points.in_order(db).filter(listed => db.follows.has((listed.id, known.id))),
+  }
 }
 
 // Checking the mail settings needs a port, so NewFollow's `save` is the transaction.

@@ -12,7 +12,7 @@ import ./assignments
 with scenarios
 
 fn followed_by(client: TestClient) -> List<Text> {
-  (client.send(Server.follows.mine()) else never).map(it => Text(it.point.name))
+  (client.send(Server.follows.mine()) else never).points.map(it => Text(it.point.name))
 }
 
 test "each person follows just the settlements that they choose" {
@@ -70,7 +70,7 @@ test "ending a practice erases its follows" {
   play(() => {
     admin = signed_in("admin")
     admin.send(Server.practice.start())
-    admin.send(Server.follows.start(admin.send(Server.assignments.list())[0].id))
+    admin.send(Server.follows.start(admin.send(Server.assignments.list()).rows[0].id))
     expect scenarios.stored_rows("follows").size == 1
     admin.send(Server.practice.end())
     expect scenarios.stored_rows("follows") == []

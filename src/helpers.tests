@@ -63,7 +63,7 @@ pub fn TestRiver.id(self, name: Str) -> Text { @ids.get(name) else panic("there'
 
 // The point that began with this name, as it is now.
 pub fn TestRiver.listed(self, name: Str) -> ListedPoint {
-  found = @cora.send(Server.assignments.list()).first_where(it => it.id == @id(name)) else never
+  found = @cora.send(Server.assignments.list()).rows.first_where(it => it.id == @id(name)) else never
   ListedPoint { id: found.id, point: found.point }
 }
 

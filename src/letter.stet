@@ -8,7 +8,7 @@ import ./state { Naming }
 
 pub data Letter { subject: Text, text: Text }
 
-pub fn about(shown: Overview, point_id: Str, is_practice: Bool, site_url: Href) -> Letter {
+pub fn about(shown: Overview, point_id: Str, site_url: Href) -> Letter {
   (name, marks) = (name_of(shown, point_id), namings.of(shown, point_id))
   var subject = subject_for(marks, name)
   var paragraphs = marks.map(mark => paragraph_for(mark, name, shown))
@@ -20,7 +20,7 @@ pub fn about(shown: Overview, point_id: Str, is_practice: Bool, site_url: Href) 
     )
   }
 
-  if is_practice {
+  if shown.is_practice {
     subject = "PRACTICE: {subject}"
     paragraphs.insert(0, "{practice_title} {practice_detail}")
   }

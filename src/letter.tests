@@ -13,8 +13,8 @@ fn seen(name: Str, water: Water, ago: Duration = 0s) -> (Text, Sighting) {
   (name, Sighting { seen_at: night - ago, ice: :solid, water })
 }
 
-fn letter_for(db: State, point_id: Str, is_practice: Bool = false) -> Letter {
-  about(overview.current(db, night), point_id, is_practice, "https://app.example")
+fn letter_for(db: State, point_id: Str) -> Letter {
+  about(overview.current(db, night), point_id, "https://app.example")
 }
 
 fn expected(name: Str, subject: Str, paragraphs: [Str]) -> Letter {
@@ -67,7 +67,7 @@ test "with no marks left, a mail says to keep watching, and a practice's says wh
   keep_watching = "Tuluksak is no longer named in a mark. A jam may still be holding, or may have let go and sent a surge. Keep watching the river."
   expect letter_for(river_with([]), "tuluksak")
     == expected("Tuluksak", "Keep watching the river at Tuluksak", [keep_watching])
-  expect letter_for(river_with([]), "tuluksak", is_practice: true)
+  expect letter_for(State { ..river_with([]), is_practice: true }, "tuluksak")
     == expected("Tuluksak", "PRACTICE: Keep watching the river at Tuluksak", [
       "This is a practice. The reports are made up, and say nothing about the real river.",
       keep_watching,

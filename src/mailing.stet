@@ -126,7 +126,7 @@ fn compose(mailer: Mailer, site_url: Href, follower: Follower) -> (List<Naming>,
 
   address = smtp.Address.parse_international((try member).name)
     else fail error.other("a follower's account has no email address")
-  written = letter.about(shown, follower.point_id, db.is_practice, site_url)
+  written = letter.about(shown, follower.point_id, site_url)
   message = smtp.Mail {
     sender: smtp.Mailbox { name: "", address: mailer.sender },
     to: [smtp.Mailbox { name: "", address }],

@@ -2,7 +2,7 @@
 import calls { Edit, Seen }
 import unicode
 import server/backend { Staff, Tx }
-import ../share/places { ListedPoint, Point, ShownPoint }
+import ../share/places { ListedPoint, Point }
 import ./state { SavedPoint, State }
 
 // Every point, from upstream to downstream.
@@ -25,13 +25,6 @@ pub fn in_order(db: State) -> List<ListedPoint> {
     .all_by(it => it.mile)
     .to_list()
     .map(((id, saved)) => ListedPoint { id, point: saved.point })
-}
-
-pub fn shown(db: State) -> List<ShownPoint> {
-  claim is_whole_river(db, result.map(it => ListedPoint { id: it.id, point: it.point }))
-  claim every it in result { it.is_practice == db.is_practice }
-
-  in_order(db).map(it => ShownPoint { id: it.id, point: it.point, is_practice: db.is_practice })
 }
 
 pub fn find(db: State, id: Str) -> SavedPoint {

@@ -51,14 +51,14 @@ test "a practice's mail says what it is, and ends with the practice" {
     (admin, since) = (signed_in("admin"), checkpoint())
     if is_relay_down { set_peer("smtp", :down) }
     admin.send(Server.practice.start())
-    akiak = admin.send(Server.assignments.list()).first_where(it => it.point.name == "Akiak")
+    akiak = admin.send(Server.assignments.list()).rows.first_where(it => it.point.name == "Akiak")
     admin.send(Server.follows.start(akiak?.id else never))
     wait(2m)
     admin.send(Server.practice.end())
     set_peer("smtp", :ok, optional: true)
     _ = admin.send(Server.points.add(Point { name: "Akiak", mile: 237 }))
     wait(15m)
-    expect admin.send(Server.follows.mine()) == some([])
+    expect admin.send(Server.follows.mine())?.points == some([])
 
     mails = since.outgoing_calls("MAIL")
     expect mails.map(it => it.header("subject"))

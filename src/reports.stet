@@ -3,7 +3,7 @@ import calls
 import fields
 import extra/data_table { Query }
 import server/backend { Tx, User }
-import ../share/places { ListedPoint, ShownPoint }
+import ../share/places { ListedPoint, PointList }
 import ../share/sightings { Ice, Note, Sighting, Water }
 import ./access
 import ./points
@@ -18,12 +18,13 @@ const longest_delay = 168h
 // How many reports one person may send for one point in any 24 hours.
 const daily_limit = 150
 
-export query my_points(user: User, db: State) -> List<ShownPoint> {
-  claim if succeeds {
-    every it in result { it.is_practice == db.is_practice }
-  }
+export query my_points(user: User, db: State) -> PointList {
+  claim if succeeds { result.is_practice == db.is_practice }
 
-  points.shown(db).filter(listed => db.is_assigned(user.id, listed.id))
+  PointList {
+    is_practice: db.is_practice,
+    points: points.in_order(db).filter(listed => db.is_assigned(user.id, listed.id)),
+  }
 }
 
 // With no `seen_at`, the river was seen just now. That goes by the server's clock, since a phone's

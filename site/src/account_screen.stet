@@ -7,6 +7,7 @@ import ../../src/phones { Phone }
 import ./follow_controls { FollowedList }
 import ./layout { Field, Layout }
 import ./practice_controls { PracticeBanner }
+import ./which_river { RiverReply }
 
 view AccountScreen() at "/account" in Layout {
   live email = await Server.account.my_email()
@@ -14,13 +15,13 @@ view AccountScreen() at "/account" in Layout {
   live followed = await Server.follows.mine()
 
   <title>"Your account"</title>
-  <PracticeBanner is_practice={@followed?.first()?.is_practice}/>
+  <PracticeBanner river={@followed?.river() else :neither}/>
   <div class="stack narrow-screen">
     <div class="row">
       <hgroup><h1>"Your account"</h1><p>{@email}</p></hgroup>
       <button class="end" on.click={Server.sign_out("/")}>"Sign out"</button>
     </div>
-    if @followed is some(followed) { <FollowedList followed={followed}/> }
+    if @followed is some(followed) { <FollowedList followed={followed.points}/> }
     <PhoneForm phone={@phone}/>
     <PasswordForm/>
   </div>

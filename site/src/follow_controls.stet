@@ -1,14 +1,14 @@
 // Following a settlement, and the list of what someone follows.
 import icons { Icon }
 import widgets/dialog
-import ../../share/places { ShownPoint }
+import ../../share/places { ListedPoint }
 import ../../src/follows
 import ./sign_in { SignInForm }
 
 const caution = "Mail can be late or lost."
 
 // `followed` is none for a visitor.
-pub view FollowControl(point_id: Text, followed: List<ShownPoint>?) {
+pub view FollowControl(point_id: Text, followed: List<ListedPoint>?) {
   var is_signing_in = false
 
   <div class="follow">
@@ -36,7 +36,7 @@ pub view FollowControl(point_id: Text, followed: List<ShownPoint>?) {
   }
 }
 
-pub view FollowedList(followed: [ShownPoint]) {
+pub view FollowedList(followed: [ListedPoint]) {
   <div class="card stack followed">
     <h2>"Settlements that you follow"</h2>
     if followed.is_empty() {

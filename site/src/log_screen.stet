@@ -4,12 +4,13 @@ import ../../src/reports
 import ./layout { Layout }
 import ./practice_controls { PracticeBanner }
 import ./report_log { ReportLog }
+import ./which_river { RiverReply }
 
 view LogScreen(edit page: Int = 1, edit page_size: Int = 25) at "/log" in Layout {
   live log = await Server.reports.log(none, Query { page: @page, page_size: @page_size })
 
   <title>"Log of reports"</title>
-  <PracticeBanner is_practice={@log.is_practice}/>
+  <PracticeBanner river={@log.river()}/>
   <hgroup>
     <h1>"Log of reports"</h1>
     <p>"In order of when the river was seen, latest first. Times are Alaska time."</p>

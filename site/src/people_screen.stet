@@ -15,20 +15,20 @@ import ./follower_list { FollowerList }
 import ./layout { DialogButtons, Field, Layout }
 import ./out_of_date { ShowsRiver }
 import ./practice_controls { NotUpToDate, PracticeBanner }
+import ./which_river { River, RiverReply }
 
 view PeopleScreen() at "/people" in Layout {
   live everyone = await Server.people.list()
   live is_admin = await Server.account.is_admin()
-  live now = await Server.overview.current()
+  live present = await Server.overview.current()
   live listed = await Server.assignments.list()
   live to_phone = await Server.whom_to_phone.list()
-  live is_practice =
-    @now.is_practice and @to_phone.is_practice and @listed.all(it => it.is_practice)
-  live assigned = @listed.filter(it => it.is_practice == @is_practice)
+  live river = River.of_screen([@present.river(), @listed.river(), @to_phone.river()])
+  live assigned = @river.keep(@listed)?.rows
   var is_inviting = false
 
   <title>"People"</title>
-  <PracticeBanner is_practice={@is_practice}/>
+  <PracticeBanner river={@river}/>
   <header>
     <h1>"People"</h1>
     <button class="primary" on.click={@is_inviting = true}>
@@ -37,24 +37,24 @@ view PeopleScreen() at "/people" in Layout {
   </header>
   <section>
     <h2>"Whom to phone"</h2>
-    if @to_phone.is_practice == @is_practice {
-      <FollowerList list={@to_phone}/>
+    if @river.keep(@to_phone) is some(list) {
+      <FollowerList list={list}/>
     } else {
       <NotUpToDate/>
     }
   </section>
   <section>
     <h2>"Silent points, and who to call"</h2>
-    <ShowsRiver as_of={@now.as_of}/>
-    if @now.is_practice == @is_practice and @assigned.size == @listed.size {
-      <CallList now={@now} assigned={@assigned} everyone={@everyone}/>
+    <ShowsRiver as_of={@present.as_of}/>
+    if @river.keep(@present) is some(now) and @assigned is some(assigned) {
+      <CallList now={now} assigned={assigned} everyone={@everyone}/>
     } else {
       <NotUpToDate/>
     }
   </section>
   <section>
     <h2>"Everyone"</h2>
-    <PeopleTable everyone={@everyone} assigned={@assigned} is_admin={@is_admin}/>
+    <PeopleTable everyone={@everyone} assigned={@assigned else []} is_admin={@is_admin}/>
   </section>
   if @is_inviting {
     <InviteDialog is_admin={@is_admin} on.close={@is_inviting = false}/>

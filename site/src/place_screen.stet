@@ -13,14 +13,15 @@ import ./place { miles_text }
 import ./practice_controls { PracticeBanner }
 import ./report_log { ReportLog }
 import ./warnings { Warnings }
+import ./which_river { RiverReply }
 
 view PlaceScreen(id: Text, edit page: Int = 1, edit page_size: Int = 25) at "/at/{id}" in Layout {
   live now = await Server.overview.current()
   live log = await Server.reports.log(id, Query { page: @page, page_size: @page_size })
   live followed = await Server.follows.mine()
 
-  // A point's id is never used again, so its log is from the same river.
-  <PracticeBanner is_practice={@now.is_practice}/>
+  // A point's id is never used again, so whatever else is shown of it is from the same river.
+  <PracticeBanner river={@now.river()}/>
   if @now.points.first_where(it => it.id == id) is some(here) {
     <ShowsRiver as_of={@now.as_of}/>
     <title>{here.point.name}</title>
@@ -29,7 +30,7 @@ view PlaceScreen(id: Text, edit page: Int = 1, edit page_size: Int = 25) at "/at
         <h1>{here.point.name}</h1>
         <p>"{here.point.kind.label} at mile {miles_text(here.point.mile)}"</p>
       </hgroup>
-      if here.point.kind is :settlement { <FollowControl point_id={id} followed={@followed}/> }
+      if here.point.kind is :settlement { <FollowControl point_id={id} followed={@followed?.points}/> }
     </header>
     <Summary here={here} now={@now}/>
     <Warnings now={@now}/>

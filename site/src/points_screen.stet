@@ -13,6 +13,7 @@ import ./observer_picker { ObserverPicker }
 import ./place { Place }
 import ./point_forms { EditPointDialog, NewPointDialog, RiverNameDialog }
 import ./practice_controls { PracticeBanner, PracticeOffer }
+import ./which_river { River }
 
 view PointsScreen() at "/points" in Layout {
   live listed = await Server.assignments.list()
@@ -23,12 +24,14 @@ view PointsScreen() at "/points" in Layout {
     data_table.column("observers", "Observers", cell_class: "wrap", has_data: false),
     data_table.actions_column("Changes", width: 104),
   ]
-  live table = data_table.table(@listed, row => row.id, @columns)
+  live table = data_table.table(@listed.rows, row => row.id, @columns)
   var is_adding = false
   var is_naming = false
 
   <title>"Points"</title>
-  <PracticeBanner is_practice={@listed.any(it => it.is_practice)}/>
+
+  // Here even an empty list is about one river, since the screen says that it has no points yet.
+  <PracticeBanner river={River(@listed.is_practice)}/>
   <header>
     <hgroup>
       <h1>"Points"</h1>
@@ -52,7 +55,7 @@ view PointsScreen() at "/points" in Layout {
     }
   </data_table.Table>
   <data_table.Footer table={@table}/>
-  if @listed.is_empty() { <PracticeOffer/> }
+  if @listed.rows.is_empty() { <PracticeOffer/> }
   if @is_adding { <NewPointDialog on.close={@is_adding = false}/> }
   if @is_naming {
     <RiverNameDialog name={@river_name} on.close={@is_naming = false}/>

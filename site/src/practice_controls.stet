@@ -3,6 +3,7 @@ import widgets/dialog
 import ../../share/wording { practice_detail, practice_title }
 import ../../src/account
 import ../../src/practice
+import ./which_river { River }
 
 pub view PracticeOffer() {
   <p class="row">
@@ -11,18 +12,17 @@ pub view PracticeOffer() {
   </p>
 }
 
-// Each screen begins with this, and takes `is_practice` from the replies that it shows. Leave that
-// out only if it shows no points, reports or marks.
-pub view PracticeBanner(is_practice: Bool? = none) {
-  match is_practice {
-    some(true) => <Banner/>
-    some(false) => {}
-    none => <BannerIfPracticeIsOn/>
+// Each screen begins with this, as which_river.stet describes. Leave `river` out only if it has no
+// replies with points, reports or marks.
+pub view PracticeBanner(river: River = :neither) {
+  match river {
+    :practice => <Banner/>
+    :real => {}
+    :neither => <BannerIfPracticeIsOn/>
   }
 }
 
-// Stands in for a made-up reply on a screen whose other replies are real. A river with real reports
-// never becomes a practice, so leaving out the made-up one can't hide a real jam.
+// Stands in for a reply that `River.keep` has left out.
 pub view NotUpToDate() {
   <p class="empty">"This part couldn't be brought up to date, so it isn't shown."</p>
 }

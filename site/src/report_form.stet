@@ -3,14 +3,14 @@ import browser
 import drafts
 import editing { Draft }
 import widgets/toasts
-import ../../share/places { ShownPoint }
+import ../../share/places { ListedPoint }
 import ../../share/sightings { Ice, Water }
 import ./layout { Field }
 import ./readings { IceReading, WaterReading }
 import ./server_clock { AsksTheSecond }
 import ./unsent_report { UnsentReport, begin_attempt, begin_new_sighting, fill_in_time, is_for_just_now }
 
-pub view ReportForm(points: [ShownPoint]) {
+pub view ReportForm(points: [ListedPoint]) {
   // A preset is ignored once they've begun, so a change of assignment can't move their report.
   var draft = Draft<UnsentReport>.blank().preset((edit unsent) => {
     if points is [only] { unsent.point_id.set(only.id) }

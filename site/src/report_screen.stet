@@ -3,18 +3,19 @@ import ../../src/reports
 import ./layout { Layout }
 import ./practice_controls { PracticeBanner }
 import ./report_form { ReportForm }
+import ./which_river { RiverReply }
 
 view ReportScreen() at "/report" in Layout {
-  live my_points = await Server.reports.my_points()
+  live mine = await Server.reports.my_points()
 
   <title>"Report"</title>
-  <PracticeBanner is_practice={@my_points.first()?.is_practice}/>
+  <PracticeBanner river={@mine.river()}/>
   <div class="stack narrow-screen">
     <h1>"What is the river doing?"</h1>
-    if @my_points.is_empty() {
+    if @mine.points.is_empty() {
       <p class="empty">"You aren't assigned to a point. Ask a coordinator to add you."</p>
     } else {
-      <ReportForm points={@my_points}/>
+      <ReportForm points={@mine.points}/>
       <p class="muted">"Sent one by mistake? " <a href="/log">"Withdraw it in the log."</a></p>
     }
   </div>

@@ -2,7 +2,7 @@
 import calls { Seen }
 import test_tabs { BrowserTab, css, open_tab, role }
 import server/scenarios { TestClient, anonymous, becomes_true, wait }
-import ../../share/places { ListedPoint, Mile, Point }
+import ../../share/places { Mile, Point }
 import ../../share/sightings { Water }
 import ../account { joined, signed_in }
 import ../assignments
@@ -107,8 +107,8 @@ fn list_the_yukon(admin: TestClient, has_jam: Bool) {
 }
 
 fn start_practice(admin: TestClient) {
-  for listed in admin.send(Server.reports.my_points()) {
-    admin.send(Server.points.remove(Seen.of(ListedPoint { id: listed.id, point: listed.point })))
+  for listed in admin.send(Server.reports.my_points()).points {
+    admin.send(Server.points.remove(Seen.of(listed)))
   }
 
   admin.send(Server.practice.start())
