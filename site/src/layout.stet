@@ -8,7 +8,7 @@ import ../../share/wording { fine_print }
 import ../../src/account { Profile }
 import ../../src/river
 import ./out_of_date { OutOfDateAlert }
-import ./server_clock { HearsTheMinute }
+import ./server_clock
 import ./sign_in { SignInAgain }
 
 // Goes around every screen.
@@ -18,15 +18,20 @@ pub view Layout(children: view()) {
 
   task live { await Server.follow_changes() }
 
+  task keep_the_time {
+    restart on @server_time
+
+    server_clock.hear_minute(@server_time)
+  }
+
   <title>"Between Which Two Villages"</title>
-  <HearsTheMinute server_time={@server_time}/>
   if Server.session_ended { <SignInAgain/> }
 
   // An invisible screen keeps its typing and its scroll position.
   <div class="shell" class.signed-out={Server.session_ended}>
     <TopBar me={@me}/>
     <main class="flow">
-      <OutOfDateAlert server_time={@server_time}/>
+      <OutOfDateAlert/>
       <drafts.UnsavedDrafts/>
       children()
       <footer class="muted fine-print">{fine_print}</footer>

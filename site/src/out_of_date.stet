@@ -22,32 +22,35 @@ pub view ShowsRiver(as_of: Moment) {
   }
 }
 
-fn first_heard(as_of: Moment, last: Heard?) -> Heard {
-  if last is some(heard) and heard.as_of == as_of { heard } else { Heard(as_of) }
-}
-
 // The server moves its times on every minute, so one that stands still has had no news.
-pub view OutOfDateAlert(server_time: Moment) {
-  live as_of = @shown_times.min() else server_time
-  var last_time: Heard? = none
-  var last_shown: Heard? = none
+pub view OutOfDateAlert() {
+  // The time of the oldest thing on the screen, or else of the page's last news of any kind.
+  live as_of = @shown_times.min() else server_clock.minute?.as_of
+
+  // When the screen first had that time. The server's clock alone would put off the alert if it
+  // were set back, and this alone would miss that Back can show a river that's old already.
+  var first_shown: Heard? = none
   var is_out_of_date = false
 
   task watch {
-    restart on server_time, @as_of
+    restart on server_clock.minute, @as_of
 
-    (time, shown) = (first_heard(server_time, @last_time), first_heard(@as_of, @last_shown))
-    (@last_time, @last_shown) = (time, shown)
+    minute = server_clock.minute else return
+    shown_time = @as_of else return
+    shown = first_heard(shown_time, @first_shown)
+    @first_shown = shown
     @is_out_of_date = false
-
-    // Back can show a river that's old already, and the server's clock can be set back too.
-    while max(time.time_now(), shown.time_now()) - @as_of < 5m { await sleep(5s) }
+    while max(minute.time_now(), shown.time_now()) - shown_time < 5m { await sleep(5s) }
     @is_out_of_date = true
   }
 
-  if @is_out_of_date {
+  if @is_out_of_date and @as_of is some(as_of) {
     <p class="alert warning" role="alert">
-      "This page has had no news since {alaska_time.text(@as_of)}. The river may have changed."
+      "This page has had no news since {alaska_time.text(as_of)}. The river may have changed."
     </p>
   }
+}
+
+fn first_heard(as_of: Moment, last: Heard?) -> Heard {
+  if last is some(heard) and heard.as_of == as_of { heard } else { Heard(as_of) }
 }

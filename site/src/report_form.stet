@@ -7,7 +7,7 @@ import ../../share/places { ListedPoint }
 import ../../share/sightings { Ice, Water }
 import ./layout { Field }
 import ./readings { IceReading, WaterReading }
-import ./server_clock { AsksTheSecond }
+import ./server_clock
 import ./unsent_report { UnsentReport, begin_attempt, begin_new_sighting, fill_in_time, is_for_just_now }
 
 pub view ReportForm(points: [ListedPoint]) {
@@ -15,6 +15,13 @@ pub view ReportForm(points: [ListedPoint]) {
   var draft = Draft<UnsentReport>.blank().preset((edit unsent) => {
     if points is [only] { unsent.point_id.set(only.id) }
   })
+
+  // The minute alone could time a report nearly a minute early.
+  task keep_the_exact_time {
+    restart on server_clock.minute
+
+    await server_clock.ask_the_second()
+  }
 
   action press_again() {
     skip if running
@@ -35,7 +42,6 @@ pub view ReportForm(points: [ListedPoint]) {
     outcome is :sent
   }
 
-  <AsksTheSecond/>
   <form id="report" edits={edit @draft} key={1} on.submit={if await send(form) { form.reset() }}>
     <drafts.Autosave name="report"/>
     // Each input is written out, since one that's tied through `...input` isn't checked at first.

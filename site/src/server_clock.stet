@@ -20,29 +20,22 @@ pub fn Heard.time_now(self) -> Moment {
   @as_of + max(DeviceClock.now() - @clock_at, Clock.monotonic() - @timer_at)
 }
 
-var last_heard: Heard? = none
+// The server's last minute. The layout follows that, since a screen that Back brings may have only
+// old times. It's late by however far into the minute the page opened or woke.
+pub var minute: Heard? = none
 
+// The exact time, if the page has asked for it since that minute came. Only the report form does.
+var second: Heard? = none
+
+pub fn hear_minute(server_time: Moment) { (@minute, @second) = (Heard(server_time), none) }
+
+// If this fails, the minute will do.
+pub fn ask_the_second() {
+  exact = await Server.river.exact_time() catch _ { return }
+  @second = Heard(exact)
+}
+
+// The second wins while there is one, since it's both newer and more exact.
 pub fn now() -> Moment {
-  @last_heard?.time_now() else panic("the layout has heard the time")
-}
-
-// This is in the layout, since a screen that Back brings may have only old times.
-pub view HearsTheMinute(server_time: Moment) {
-  task hear {
-    restart on server_time
-
-    @last_heard = Heard(server_time)
-  }
-}
-
-// A page that opens or wakes late in a minute is nearly a minute behind, until it asks this.
-pub view AsksTheSecond() {
-  live minute = @last_heard?.as_of.round_down(1m)
-
-  task ask {
-    restart on @minute
-
-    exact = await Server.river.exact_time() catch _ { return }
-    @last_heard = Heard(exact)
-  }
+  (@second else @minute else panic("the layout has heard the time")).time_now()
 }
