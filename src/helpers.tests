@@ -27,7 +27,10 @@ pub const point_names: List<Text> = test_points.map(it => Text(it.name))
 // its point's name, and a point's id is that name in lower case.
 pub fn river_with(sightings: [(Text, Sighting)]) -> State {
   var db = State {}
-  for point in test_points { db.points.insert(point.name.lower_ascii(), SavedPoint { point }) }
+  for point in test_points {
+    db.points.insert(point.name.lower_ascii(), SavedPoint { point })
+  }
+
   for (name, sighting) in sightings { save(edit db, name.lower_ascii(), sighting) }
   db
 }
@@ -63,7 +66,8 @@ pub fn TestRiver.id(self, name: Str) -> Text { @ids.get(name) else panic("there'
 
 // The point that began with this name, as it is now.
 pub fn TestRiver.listed(self, name: Str) -> ListedPoint {
-  found = @cora.send(Server.assignments.list()).rows.first_where(it => it.id == @id(name)) else never
+  found =
+    @cora.send(Server.assignments.list()).rows.first_where(it => it.id == @id(name)) else never
   ListedPoint { id: found.id, point: found.point }
 }
 

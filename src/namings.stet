@@ -12,6 +12,7 @@ spec fn is_on(side: Side, near: Settlements, position: Size) -> Bool {
   }
 }
 
+// This doesn't call `Mark.is_confirmed`, so that it would notice a mistake there.
 spec fn tells_of(naming: Naming, shown: Overview, warning: Warning, position: Size) -> Bool {
   is_on(naming.side, warning.settlements, position)
     and naming.is_confirmed == (warning.mark.suspicion.unconfirmed_since is none)
@@ -46,7 +47,7 @@ pub fn of(shown: Overview, point_id: Str) -> List<Naming> {
 
 fn naming_in(shown: Overview, warning: Warning, position: Size) -> Naming? {
   Naming {
-    is_confirmed: warning.mark.suspicion.unconfirmed_since is none,
+    is_confirmed: warning.mark.is_confirmed(),
     upper_id: shown.points[warning.mark.bracket.upper].id,
     lower_id: shown.points[warning.mark.bracket.lower].id,
     side: try side_of(warning.settlements, position),

@@ -1,12 +1,13 @@
 // What the river is doing now, which anyone may ask.
 import fields
 import server/backend { Now }
+import ../share/jam_marks { Mark }
 import ../share/places { ListedPoint, Point }
 import ../share/sightings { Sighting, Water }
 import ./breakup/brackets { Settlements }
 import ./breakup/history { History }
 import ./breakup/mark_rules { are_marks_at, are_right_at }
-import ./breakup/marks { Mark }
+import ./breakup/marks
 import ./breakup/notices { Notice, are_notices_for, notices_for }
 import ./points
 import ./reported { is_history_of, is_reported }
@@ -19,6 +20,7 @@ pub data PointNow { key id: Text, point: Point, condition: Condition }
 
 pub PointNow is fields.Fields
 
+// A present mark, with the settlements that it names.
 pub data Warning { mark: Mark, settlements: Settlements }
 
 // The positions in a warning or a notice are in `points`. `is_practice` comes with the reports that

@@ -1,8 +1,8 @@
 // What the diagram of distance against time shows, which anyone may ask.
 import server/backend { Now }
+import ../share/jam_marks { Bracket }
 import ../share/places { Point }
 import ../share/sightings { Sighting }
-import ./breakup/brackets { Bracket }
 import ./breakup/history { History, are_in_order, silence_limit }
 import ./breakup/marks { Frame }
 import ./points
@@ -154,7 +154,7 @@ fn episodes_in(frames: [Frame], end: Moment) -> List<Episode> {
   for i, frame in frames {
     until = frames.get(i + 1)?.at else end
     for mark in frame.marks {
-      (bracket, is_confirmed) = (mark.bracket, mark.suspicion.unconfirmed_since is none)
+      (bracket, is_confirmed) = (mark.bracket, mark.is_confirmed())
       ongoing = episodes.find_last_where(
         it => it.end == frame.at and it.bracket == bracket and it.is_confirmed == is_confirmed
       )

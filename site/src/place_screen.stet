@@ -30,7 +30,9 @@ view PlaceScreen(id: Text, edit page: Int = 1, edit page_size: Int = 25) at "/at
         <h1>{here.point.name}</h1>
         <p>"{here.point.kind.label} at mile {miles_text(here.point.mile)}"</p>
       </hgroup>
-      if here.point.kind is :settlement { <FollowControl point_id={id} followed={@followed?.points}/> }
+      if here.point.kind is :settlement {
+        <FollowControl point_id={id} followed={@followed?.points}/>
+      }
     </header>
     <Summary here={here} now={@now}/>
     <Warnings now={@now}/>
@@ -57,7 +59,7 @@ view Summary(here: PointNow, now: Overview) {
     </div>
     for warning in now.warnings key warning.mark.bracket {
       <div>
-        <dt>{mark_label(warning.mark.suspicion.unconfirmed_since is none)}</dt>
+        <dt>{mark_label(warning.mark.is_confirmed())}</dt>
         <dd>{distance_to(warning, now.points, here.point.mile)}</dd>
       </div>
     }

@@ -8,7 +8,9 @@ import ../../share/sightings { Ice, Water }
 import ./layout { Field }
 import ./readings { IceReading, WaterReading }
 import ./server_clock
-import ./unsent_report { UnsentReport, begin_attempt, begin_new_sighting, fill_in_time, is_for_just_now }
+import ./unsent_report {
+  UnsentReport, begin_attempt, begin_new_sighting, fill_in_time, is_for_just_now,
+}
 
 pub view ReportForm(points: [ListedPoint]) {
   // A preset is ignored once they've begun, so a change of assignment can't move their report.

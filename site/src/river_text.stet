@@ -46,7 +46,7 @@ fn about_jams(now: Overview) -> List<Text> {
 
 fn mark_text(warning: Warning, points: [PointNow]) -> Text {
   (bracket, near) = (warning.mark.bracket, warning.settlements)
-  label = mark_label(warning.mark.suspicion.unconfirmed_since is none)
+  label = mark_label(warning.mark.is_confirmed())
   var text =
     "{label} between {points[bracket.upper].point.name} and {points[bracket.lower].point.name}."
   if near.above is some(above) { text += side_text(:above, [above], points) }

@@ -67,7 +67,11 @@ pub fn is_for_just_now(draft: Draft<UnsentReport>) -> Bool {
 pub type Attempt { report: NewReport, key: SightingKey, is_new_sighting: Bool }
 
 // Notes the sighting's time and id in the draft, so that any later try has the same ones.
-pub fn begin_attempt(edit draft: Draft<UnsentReport>, unsent: UnsentReport, now: Moment) -> Attempt {
+pub fn begin_attempt(
+  edit draft: Draft<UnsentReport>,
+  unsent: UnsentReport,
+  now: Moment,
+) -> Attempt {
   UnsentReport { point_id, ice, water, note, .. } = unsent
   report = NewReport { point_id, ice, water, seen_at: unsent.seen_at(), note }
   (id, seen_at) = (unsent.id else page.uuid(), report.seen_at else now)

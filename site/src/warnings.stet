@@ -44,7 +44,7 @@ view WarningCard(warning: Warning, points: [PointNow]) {
   live upper = points[warning.mark.bracket.upper].point
   live lower = points[warning.mark.bracket.lower].point
   live length = miles_text(@lower.mile - @upper.mile)
-  live is_confirmed = warning.mark.suspicion.unconfirmed_since is none
+  live is_confirmed = warning.mark.is_confirmed()
 
   <div class="card jam-card" class.unconfirmed={not @is_confirmed}>
     <div>

@@ -13,7 +13,9 @@ import ../../src/whom_to_phone { PhoneList }
 // It's `neither` for what shows nothing of any river.
 pub type River = real | practice | neither
 
-pub fn River.new(is_practice: Bool) -> River { if is_practice { :practice } else { :real } }
+pub fn River.new(is_practice: Bool) -> River {
+  if is_practice { :practice } else { :real }
+}
 
 // A river with real reports never becomes a practice, so going by the real replies can't hide a
 // real jam.
@@ -50,9 +52,13 @@ pub PhoneList is RiverReply {
 
 // With no points, these two put nothing on the screen that could be real or made up.
 pub PointList is RiverReply {
-  fn river(self) -> River { if @points.is_empty() { :neither } else { River(@is_practice) } }
+  fn river(self) -> River {
+    if @points.is_empty() { :neither } else { River(@is_practice) }
+  }
 }
 
 pub AssignmentList is RiverReply {
-  fn river(self) -> River { if @rows.is_empty() { :neither } else { River(@is_practice) } }
+  fn river(self) -> River {
+    if @rows.is_empty() { :neither } else { River(@is_practice) }
+  }
 }

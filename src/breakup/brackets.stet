@@ -1,14 +1,8 @@
 // Where a jam may be. A point is known by its position, counting from the top of the river, and its
 // water is none while it's unknown.
+import ../../share/jam_marks { Bracket }
 import ../../share/places { PointKind }
 import ../../share/sightings { Water }
-
-// The stretch between two points.
-pub data Bracket { upper: Size, lower: Size } where upper < lower
-
-pub spec fn Bracket.covers(self, other: Bracket) -> Bool {
-  @upper <= other.upper and other.lower <= @lower
-}
 
 pub spec fn is_silent_between(waters: [Water?], upper: Int, lower: Int) -> Bool {
   every i in 0..waters.size {
@@ -60,11 +54,11 @@ pub spec fn widens_to(waters: [Water?], narrow: Bracket, wide: Bracket) -> Bool 
     and is_silent_between(waters, narrow.lower - 1, wide.lower)
 }
 
-pub fn Bracket.widened(self, waters: [Water?]) -> Bracket {
-  require @lower < waters.size
-  claim widens_to(waters, self, result)
+pub fn widened(narrow: Bracket, waters: [Water?]) -> Bracket {
+  require narrow.lower < waters.size
+  claim widens_to(waters, narrow, result)
 
-  var upper = @upper, lower = @lower
+  var upper = narrow.upper, lower = narrow.lower
   while upper > 0 and waters[upper] is none { upper -= 1 }
   while lower < waters.size - 1 and waters[lower] is none { lower += 1 }
   Bracket { upper, lower }

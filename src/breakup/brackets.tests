@@ -32,7 +32,7 @@ test "a silent end moves out to the nearest point that's reporting, or to the ri
     ("--^??v--", 2, 5),
     ("????????", 0, 7),
   )
-  expect Bracket { upper: 3, lower: 4 }.widened(river(picture)) == Bracket { upper, lower }
+  expect widened(Bracket { upper: 3, lower: 4 }, river(picture)) == Bracket { upper, lower }
 }
 
 test "the nearest settlements are found past any lookouts" {

@@ -1,9 +1,10 @@
 // What has to be marked at each instant. None of this runs. It goes a microsecond at a time, from
 // the beginning of time, and marks.stet is proved to give the same answers.
+import ../../share/jam_marks { Bracket, Mark, Suspicion }
 import ../../share/sightings { Water }
-import ./brackets { Bracket, is_silent_between, suggests_jam, widens_to }
+import ./brackets { is_silent_between, suggests_jam, widens_to }
 import ./history { History }
-import ./marks { Frame, Mark, Suspicion }
+import ./marks { Frame }
 
 pub spec fn waters_at(histories: [History], at: Moment) -> [Water?] {
   histories.map(it => it.current(at)?.water)

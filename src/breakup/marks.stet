@@ -1,7 +1,8 @@
 // Follows possible jams through time. An observer may go silent because their village is flooding,
 // so a bracket that loses an end stays marked for a time, unless a report contradicts it.
+import ../../share/jam_marks { Bracket, Mark, Suspicion }
 import ../../share/sightings { Sighting, Water }
-import ./brackets { Bracket, possible_jams, suggests_jam, widens_to }
+import ./brackets { possible_jams, suggests_jam, widened, widens_to }
 import ./history { History, silence_limit }
 import ./mark_rules {
   are_marks_at, are_right_at, carries_over, continues, has_no_stretch_twice, has_time_left,
@@ -15,17 +16,6 @@ pub const memory = 336h
 
 // How long it lasts with both of its ends unknown.
 const unwatched_limit = 72h
-
-// `unconfirmed_since` is none while both of the bracket's ends are reporting, and `unwatched_since`
-// is none while either is.
-pub data Suspicion {
-  bracket: Bracket,
-  unconfirmed_since: Moment? = none,
-  unwatched_since: Moment? = none,
-}
-
-// The stretch to show for a suspicion, which takes in the silent points around it.
-pub data Mark { bracket: Bracket, suspicion: Suspicion }
 
 // The marks that stood from `at` until the next frame.
 pub data Frame { at: Moment, marks: List<Mark> }
@@ -157,21 +147,22 @@ fn what_is_left(previous: Suspicion, waters: [Water?], at: Moment) -> List<Suspi
   }
 
   not_ruled_out(previous.bracket, waters)
-    .map(bracket => previous.continued_as(bracket, waters, at))
-    .filter(left => not left.has_run_out(at))
+    .map(bracket => continued_as(previous, bracket, waters, at))
+    .filter(left => not has_run_out(left, at))
 }
 
-fn Suspicion.continued_as(self, bracket: Bracket, waters: [Water?], at: Moment) -> Suspicion {
+fn continued_as(previous: Suspicion, bracket: Bracket, waters: [Water?], at: Moment) -> Suspicion {
   is_watched = waters[bracket.upper] is not none or waters[bracket.lower] is not none
   Suspicion {
     bracket,
-    unconfirmed_since: @unconfirmed_since else at,
-    unwatched_since: if is_watched { none } else { some(@unwatched_since else at) },
+    unconfirmed_since: previous.unconfirmed_since else at,
+    unwatched_since: if is_watched { none } else { some(previous.unwatched_since else at) },
   }
 }
 
-fn Suspicion.has_run_out(self, at: Moment) -> Bool {
-  at - (@unconfirmed_since else at) >= memory or at - (@unwatched_since else at) >= unwatched_limit
+fn has_run_out(left: Suspicion, at: Moment) -> Bool {
+  at - (left.unconfirmed_since else at) >= memory
+    or at - (left.unwatched_since else at) >= unwatched_limit
 }
 
 // The further jams that would be marked if the bracket's silent ends still saw what they last saw.
@@ -228,7 +219,7 @@ fn marks_for(suspicions: [Suspicion], waters: [Water?]) -> List<Mark> {
 
   var marks = List<Mark>()
   for suspicion in suspicions {
-    bracket = suspicion.bracket.widened(waters)
+    bracket = widened(suspicion.bracket, waters)
     if not marks.any(mark => mark.bracket == bracket) { marks.push(Mark { bracket, suspicion }) }
   }
 

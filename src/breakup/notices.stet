@@ -1,7 +1,7 @@
 // Where water is rising above silence, so that a jam could be there with nobody to see it.
+import ../../share/jam_marks { Mark }
 import ../../share/sightings { Water }
 import ./brackets { is_silent_between, next_reporting }
-import ./marks { Mark }
 
 // The water is rising at one point, and those after it are unknown, through `last_silent`.
 pub data Notice { rising: Size, last_silent: Size } where rising < last_silent

@@ -1,5 +1,5 @@
-import ./brackets { Bracket, river }
-import ./marks { Suspicion }
+import ../../share/jam_marks { Bracket, Suspicion }
+import ./brackets { river }
 
 // "1-3" says that the water is rising at point 1, and that there's no word from 2 or 3.
 pub fn describe_notice(notice: Notice) -> Text { "{notice.rising}-{notice.last_silent}" }

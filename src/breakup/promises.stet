@@ -1,9 +1,9 @@
 // What people along the river rely on. These are proved of the rules in mark_rules.stet, so they
 // would notice a mistake that was made both there and in the code.
-import ./brackets { Bracket, suggests_jam }
+import ../../share/jam_marks { Bracket, Mark, Suspicion }
+import ./brackets { suggests_jam }
 import ./history { History }
 import ./mark_rules { are_marks_at, continues, is_uncontradicted, is_unwatched, stands, waters_at }
-import ./marks { Mark, Suspicion }
 
 part proofs/promises
 
