@@ -10,9 +10,9 @@ pub data Contact { key id: Text, name: Text, email: Text, phone: Text, is_mailed
 
 pub data NamedSettlement { key id: Text, name: Text, followers: List<Contact> }
 
-pub data PhoneList { as_of: Moment, is_practice: Bool, settlements: List<NamedSettlement> }
+pub data WhomToPhone { as_of: Moment, is_practice: Bool, settlements: List<NamedSettlement> }
 
-export query list(staff: Staff, now: Now) -> PhoneList {
+export query list(staff: Staff, now: Now) -> WhomToPhone {
   (db, members) = (database.state(), database.members())
   shown = overview.shown_at(db, now)
   var settlements = List<NamedSettlement>()
@@ -35,5 +35,5 @@ export query list(staff: Staff, now: Now) -> PhoneList {
     settlements.push(NamedSettlement { id: listed.id, name: listed.point.name, followers })
   }
 
-  PhoneList { as_of: shown.as_of, is_practice: shown.is_practice, settlements }
+  WhomToPhone { as_of: shown.as_of, is_practice: shown.is_practice, settlements }
 }

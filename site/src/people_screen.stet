@@ -1,5 +1,5 @@
-// The coordinators' list of accounts. For anyone else the query is refused, and they get the error
-// page.
+// The coordinators' lists of whom to phone, of silent points and of accounts. For anyone else the
+// queries are refused, and they get the error page.
 import icons { Icon }
 import extra/data_table
 import widgets/dialog
@@ -10,12 +10,12 @@ import ../../src/overview
 import ../../src/people { Person }
 import ../../src/roles { Role }
 import ../../src/whom_to_phone
-import ./call_list { CallList }
-import ./follower_list { FollowerList }
 import ./layout { DialogButtons, Field, Layout }
 import ./out_of_date { ShowsRiver }
 import ./practice_controls { NotUpToDate, PracticeBanner }
+import ./silent_point_list { SilentPointList }
 import ./which_river { River, RiverReply }
+import ./whom_to_phone_list { WhomToPhoneList }
 
 view PeopleScreen() at "/people" in Layout {
   live everyone = await Server.people.list()
@@ -38,7 +38,7 @@ view PeopleScreen() at "/people" in Layout {
   <section>
     <h2>"Whom to phone"</h2>
     if @river.keep(@to_phone) is some(list) {
-      <FollowerList list={list}/>
+      <WhomToPhoneList list={list}/>
     } else {
       <NotUpToDate/>
     }
@@ -47,7 +47,7 @@ view PeopleScreen() at "/people" in Layout {
     <h2>"Silent points, and who to call"</h2>
     <ShowsRiver as_of={@present.as_of}/>
     if @river.keep(@present) is some(now) and @assigned is some(assigned) {
-      <CallList now={now} assigned={assigned} everyone={@everyone}/>
+      <SilentPointList now={now} assigned={assigned} everyone={@everyone}/>
     } else {
       <NotUpToDate/>
     }

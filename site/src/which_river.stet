@@ -8,7 +8,7 @@ import ../../src/assignments { AssignmentList }
 import ../../src/overview { Overview }
 import ../../src/reports { LogPage }
 import ../../src/timeline { Timeline }
-import ../../src/whom_to_phone { PhoneList }
+import ../../src/whom_to_phone { WhomToPhone }
 
 // It's `neither` for what shows nothing of any river.
 pub type River = real | practice | neither
@@ -46,7 +46,7 @@ pub LogPage is RiverReply {
   fn river(self) -> River { River(@is_practice) }
 }
 
-pub PhoneList is RiverReply {
+pub WhomToPhone is RiverReply {
   fn river(self) -> River { River(@is_practice) }
 }
 

@@ -1,10 +1,11 @@
-// The silent points, and whom a coordinator can call about each.
+// The silent points, and the observers whom a coordinator can call about each.
 import ../../src/assignments { Assignment }
 import ../../src/overview { Overview }
 import ../../src/people { Person }
 import ./conditions { LastSeen }
+import ./how_to_reach { HowToReach }
 
-pub view CallList(now: Overview, assigned: [Assignment], everyone: [Person]) {
+pub view SilentPointList(now: Overview, assigned: [Assignment], everyone: [Person]) {
   // A report from inside a bracket would narrow it, so those come first.
   live silent = List
     .filled_by(now.points.size, i => i)
@@ -45,9 +46,4 @@ view Contacts(observers: [Person]) {
       <p><HowToReach name={person.name} phone={person.phone} email={person.email}/></p>
     }
   </div>
-}
-
-pub view HowToReach(name: Str, phone: Str, email: Str) {
-  "{name} · "
-  if phone.is_blank() { {email} } else { <a href="tel:{phone}">{phone}</a> }
 }

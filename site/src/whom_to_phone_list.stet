@@ -1,9 +1,9 @@
-// The settlements that a mark names, and whom a coordinator can phone in each.
-import ../../src/whom_to_phone { PhoneList }
-import ./call_list { HowToReach }
+// The settlements that a mark names, and the followers whom a coordinator can phone in each.
+import ../../src/whom_to_phone { WhomToPhone }
+import ./how_to_reach { HowToReach }
 import ./out_of_date { ShowsRiver }
 
-pub view FollowerList(list: PhoneList) {
+pub view WhomToPhoneList(list: WhomToPhone) {
   <ShowsRiver as_of={list.as_of}/>
   if list.settlements.is_empty() {
     <p class="muted">
