@@ -94,22 +94,26 @@ pub fn send_queued() {
 
 type Outcome = not_due | taken(marks: List<Naming>) | failed(is_unsure: Bool)
 
+// `release` is asked when the relay has all of a mail but its last line. It's never asked if the
+// relay can't be reached, or turns the mail away before that.
+type LastCheck = not_reached | still_due | no_longer_due
+
 // This fails if the relay can't be reached, and the queue then tries again within a minute.
 fn send(mailer: Mailer, site_url: Href, follower: Follower) -> Outcome {
   claim if succeeds and result is :taken(_) { mail.try_send_smtp_if returned :done(_) }
 
-  (marks, message, was_unsure) = compose(mailer, site_url, follower) else return :not_due
-  var is_released: Bool? = none
+  DueMail { message, marks, was_unsure } = compose(mailer, site_url, follower) else return :not_due
+  var last_check = LastCheck.not_reached
   verdict = mail.try_send_smtp_if(mailer.relay, "", message, options: time_limits, () => {
-    is_released =
-      database.change(rules.no_caller(), (db, tx) => release(edit db, tx, follower, marks))
-    is_released == true
+    may_go = database.change(rules.no_caller(), (db, tx) => release(edit db, tx, follower, marks))
+    last_check = if may_go { :still_due } else { :no_longer_due }
+    may_go
   })
 
-  if is_released == false { return :not_due }
+  if last_check is :no_longer_due { return :not_due }
   match verdict {
     :done(_) => :taken(marks)
-    :busy(e) if is_released is none => fail e
+    :busy(e) if last_check is :not_reached => fail e
     :busy(e) | :retry(e) | :give_up(e, _) | :outcome_unknown(e) => {
       logging.warn("a follower's mail will be tried again: {e}")
       :failed(was_unsure or verdict is :outcome_unknown(_))
@@ -117,8 +121,12 @@ fn send(mailer: Mailer, site_url: Href, follower: Follower) -> Outcome {
   }
 }
 
+// `marks` are those that the message tells of. `was_unsure` says that an earlier mail may have
+// gone, which stays in doubt if this one fails.
+data DueMail { message: smtp.Mail, marks: List<Naming>, was_unsure: Bool }
+
 // Returns none if no mail is due after all.
-fn compose(mailer: Mailer, site_url: Href, follower: Follower) -> (List<Naming>, smtp.Mail, Bool)? {
+fn compose(mailer: Mailer, site_url: Href, follower: Follower) -> DueMail? {
   (db, member, now) = (database.state(), database.members().get(follower.user_id), Clock.now())
   shown = RecentOverview.shown_at(db, now)
   marks = namings.of(shown, follower.point_id)
@@ -134,11 +142,11 @@ fn compose(mailer: Mailer, site_url: Href, follower: Follower) -> (List<Naming>,
     text: written.text,
   }
 
-  (marks, message, db.follows.get(follower.key())?.is_unsure == true)
+  DueMail { message, marks, was_unsure: db.follows.get(follower.key())?.is_unsure == true }
 }
 
-// Says whether the mail may still go, when the relay has all of it but the last line. From here
-// until `record`, a crash would leave it unclear whether it went.
+// Says whether the mail may still go. From here until `record`, a crash would leave it unclear
+// whether it went.
 fn release(edit db: State, tx: Tx, follower: Follower, marks: [Naming]) -> Bool {
   claim result == is_due(old db, follower, tx.members.get(follower.user_id), marks, tx.now)
   claim if result { db.follows.row(follower.key())?.is_unsure == true }
