@@ -1,4 +1,5 @@
-// What the tests share. mail_helpers.tests adds followers.
+// What the tests share. mail_helpers.tests adds followers, and screens/report_helpers.tests works
+// the report form.
 import calls { Edit, ExportCall }
 import test_server
 import test_tabs { BrowserTab }

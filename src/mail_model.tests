@@ -1,4 +1,4 @@
-// Plays generated events, one a minute, and compares the mail with the ticket's words. The model
+// Plays generated events, one a minute, and compares the mail with the rules in NOTES.md. The model
 // knows only what a visitor is sent, and what each follower has done and been mailed.
 import tasks
 import server/scenarios { anonymous, kill, set_peer, start, wait }
@@ -71,8 +71,7 @@ fn Inbox.check(edit self, followers: Followers, name: Str, shown: Overview, is_r
   expect @minutes_due < 2
 }
 
-test "mail goes just when the ticket says, with the present marks" (events: [Event; 30])
-    with scenarios {
+test "mail goes just when it's due, with the present marks" (events: [Event; 30]) with scenarios {
   set_time_limit(120s)
   play(() => {
     (watched, followers) = followed_river()

@@ -8,12 +8,10 @@ import fields
 import server/backend { After, Staff, Tx, User }
 import server/members
 import server/password_reset
-import ./account
 import ./account { UserName }
 import ./account_mail
 import ./assignments
 import ./phones
-import ./roles
 import ./roles { Role }
 import ./state { database, State }
 

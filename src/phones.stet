@@ -1,4 +1,5 @@
-// How a coordinator reaches an observer who has gone silent.
+// The numbers by which a coordinator reaches an observer whose point is silent, or someone who
+// follows a settlement that a mark names.
 import calls { Edit }
 import server/backend { User }
 import server/private_rows { Private }

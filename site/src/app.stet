@@ -25,7 +25,7 @@ claim never uses Clock.now except [BrowserClock.now]
 with Copier = BrowserCopier {}
 with DeviceClock = BrowserClock {}
 
-// The page's settings, which an ordinary app leaves as they are.
+// The page keeps Stet's usual settings.
 const config = site.Config {}
 
 // This takes a screen's place if there's no such address, or if a query that the screen awaits is

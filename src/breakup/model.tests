@@ -1,5 +1,5 @@
-// A slow model of the marks, written from NOTES.md. It looks at every stretch in every hour, and
-// shares no code with the app.
+// A slow model of the marks, written from the rules in README.md and NOTES.md. It looks at every
+// stretch in every hour, and shares no code with the app.
 import ../../share/sightings { Sighting, Water }
 import ./history { seen }
 
