@@ -22,7 +22,7 @@ Points and reports:
 
 Practice:
 - The practice river can only be loaded when there are no points. Ending the practice erases all of it, with its follows and unsent mail, and sends nothing.
-- Made-up reports never pass for real ones, nor real ones for made up. A screen that shows points, reports or marks has the practice banner just when those are a practice's, however old they are, and any other screen has it while a practice is on. A practice's mail and copied text begin with the banner's two sentences, and the mail's subject with "PRACTICE: ".
+- Made-up reports never pass for real ones, nor real ones for made up. A screen that shows points, reports or marks has the practice banner just when those are a practice's, however old they are. One that shows nothing of the river has it while a practice is on. A practice's mail and copied text begin with the banner's two sentences, and the mail's subject with "PRACTICE: ".
 - Real and made-up parts never share a screen, and no real jam is hidden to keep them apart. If a screen has both, as when one of its requests keeps failing, the made-up part is left out, and the screen says so.
 
 What's shown:
